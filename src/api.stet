@@ -1,0 +1,8 @@
+// What the routes have in common.
+import server/owned
+
+// The name of an account, a scheme or a population.
+pub type Name = Text where 1 <= it.char_count() <= 100
+
+// Reads a list's `after` and `limit` from the query string.
+pub type Paging = owned.Wanted<100>
