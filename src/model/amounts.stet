@@ -1,0 +1,22 @@
+// The kinds of number in the model. All of them are exact, and money is for one year.
+
+pub type Dollars = Decimal(2)
+
+// A person's taxable income, which is negative for a loss.
+pub type Income = Dollars where -1_000_000_000 <= it <= 1_000_000_000
+
+// A level of income at which a band begins or a credit starts to shrink.
+pub type Threshold = Dollars where 0 <= it <= 1_000_000_000
+
+pub type Fraction = Decimal(4)
+
+// A share of each dollar, so 0.105 is 10.5%.
+pub type Rate = Fraction where 0 <= it <= 1
+
+// A rate of 1, in a Fraction's units.
+pub const whole_rate = 10_000
+
+pub const max_household_size = 20
+
+// A number of people in one household.
+pub type Headcount = Int where 0 <= it <= max_household_size

@@ -1,0 +1,109 @@
+// Tax bands and credits, and what they come to at a given income.
+import json { Json }
+import ./amounts { Dollars, Headcount, Income, Rate, Threshold, whole_rate }
+
+// A band runs up to where the next one begins, and the last has no top.
+pub data Band is Json { from: Threshold, rate: Rate }
+
+pub type Bands = List<Band>
+  where 1 <= it.size <= 50
+      and it[0].from == 0
+      and every i in 1..it.size { it[i - 1].from < it[i].from },
+    "must be 1 to 50 bands in rising order, with the first from 0"
+
+// An adult's credit shrinks with their own income, and the others with the household's.
+pub type Recipient = adult | child | household
+
+pub type CreditAmount = Dollars where 0 <= it <= 1_000_000
+pub type CreditName = Text where 1 <= it.char_count() <= 100
+
+// Pays `amount` for each recipient, less `abatement_rate` of the income that's over `threshold`.
+pub data Credit is Json {
+  name: CreditName,
+  per: Recipient,
+  amount: CreditAmount,
+  threshold: Threshold,
+  abatement_rate: Rate,
+}
+
+pub type Credits = List<Credit> where it.size <= 20, "must be at most 20 credits"
+
+pub data Scheme { bands: Bands, credits: Credits }
+
+// How many cents of an income fall in one band.
+spec fn cents_in_band(bands: [Band], at: Int, cents: Int) -> Int {
+  if at < 0 or at >= bands.size { return 0 }
+  top = if at + 1 < bands.size { min(cents, bands[at + 1].from.units) } else { cents }
+  max(top - bands[at].from.units, 0)
+}
+
+// The tax from the first `count` bands, in ten-thousandths of a cent.
+spec fn exact_tax(bands: [Band], count: Int, cents: Int) -> Int {
+  if count <= 0 or count > bands.size { return 0 }
+  exact_tax(bands, count - 1, cents)
+    + cents_in_band(bands, count - 1, cents) * bands[count - 1].rate.units
+}
+
+// The tax is rounded down to a cent just once, so splitting a band in two changes nobody's tax.
+pub fn income_tax(bands: Bands, income: Income) -> Dollars {
+  claim result.units == exact_tax(bands, bands.size, income.units) / whole_rate
+  claim 0 <= result <= max(income, 0)
+
+  var exact = 0
+  for at, band in bands {
+    invariant exact == exact_tax(bands, at, income.units)
+    invariant 0 <= exact <= whole_rate * max(income.units, 0)
+    invariant if at < bands.size { exact <= whole_rate * bands[at].from.units }
+
+    top = if bands.get(at + 1) is some(next) { min(income, next.from) } else { income }
+    if top > band.from { exact += (top - band.from).units * band.rate.units }
+  }
+
+  Dollars.units(exact / whole_rate)
+}
+
+// Before credits, earning more never lowers a person's tax or leaves them with less.
+pub proof fn earning_more_pays(bands: Bands, lower: Income, higher: Income) {
+  require lower <= higher
+  claim income_tax(bands, lower) <= income_tax(bands, higher)
+  claim lower - income_tax(bands, lower) <= higher - income_tax(bands, higher)
+
+  extra_tax_is_bounded(bands, bands.size, lower.units, higher.units)
+}
+
+// The first `count` bands take at most all of the extra income that falls in them.
+proof fn extra_tax_is_bounded(bands: Bands, count: Int, lower: Int, higher: Int) {
+  require 0 <= count <= bands.size, lower <= higher
+
+  spec top = if count < bands.size { bands[count].from.units } else { higher }
+  claim 0
+    <= exact_tax(bands, count, higher) - exact_tax(bands, count, lower)
+    <= whole_rate * (min(higher, top) - min(lower, top))
+
+  if count > 0 { extra_tax_is_bounded(bands, count - 1, lower, higher) }
+}
+
+// What the credit pays for this many recipients together. What it takes back is rounded down.
+pub fn Credit.paid(self, recipients: Headcount, income: Dollars) -> Dollars {
+  claim result.units == max(
+    @amount.units * recipients
+      - max(income.units - @threshold.units, 0) * @abatement_rate.units / whole_rate,
+    0,
+  )
+  claim 0 <= result.units <= @amount.units * recipients
+
+  full = @amount * recipients
+  if income <= @threshold { return full }
+  abated = Dollars.units((income - @threshold).units * @abatement_rate.units / whole_rate)
+  if abated >= full { 0 } else { full - abated }
+}
+
+pub proof fn credit_never_grows(
+  credit: Credit,
+  recipients: Headcount,
+  lower: Dollars,
+  higher: Dollars,
+) {
+  require lower <= higher
+  claim credit.paid(recipients, higher) <= credit.paid(recipients, lower)
+}
