@@ -8,6 +8,7 @@ import server/auth
 import server/http { Staff }
 import server/row_ids { Id }
 import server/tables
+import server/verbs
 
 // In order of rank, since the library knows a role by its number.
 pub type Role = adviser | analyst | admin
@@ -15,6 +16,10 @@ pub Role is Json
 pub Role is Row
 
 pub type Admin = Staff<Text>
+
+// An analyst or an admin.
+pub type Analyst = verbs.HasRole<Text, 1>
+expect Int(Role.analyst) == 1
 
 // The first migration adds this account.
 const first_admin_id: Str = "1"
@@ -52,3 +57,10 @@ pub Accounts is row_ids.Table {
 pub fn accounts(admin: Admin) -> sql.Writable<Accounts, sql.Everyone> {
   Accounts.whole().for_staff(admin)
 }
+
+// ## The analysts' tables
+// Analysts work as one team, so each of them reaches every row.
+
+pub type Schemes {}
+Schemes is tables.Shared { name = "scheme" }
+pub fn schemes(_: Analyst) -> sql.Writable<Schemes, sql.Everyone> { Schemes.rows() }

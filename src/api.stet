@@ -1,4 +1,6 @@
 // What the routes have in common.
+import json { Json }
+import sql { Row }
 import server/owned
 
 // The name of an account, a scheme or a population.
@@ -6,3 +8,6 @@ pub type Name = Text where 1 <= it.char_count() <= 100
 
 // Reads a list's `after` and `limit` from the query string.
 pub type Paging = owned.Wanted<100>
+
+// The reply to a request that adds something.
+pub data Added is Json, Row { id: Int }

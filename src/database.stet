@@ -1,5 +1,6 @@
 // The tables.
 import server/db
+import server/db_rules
 import server/idempotency_sql
 
 pub type Migrations {}
@@ -22,5 +23,10 @@ pub Migrations is db.Schema {
         insert into account (name, role) values ('admin', 'admin')
         """,
     ),
+    db.step(
+      "create_scheme",
+      "create table scheme (id bigserial primary key, name text not null, rules jsonb not null)",
+    ),
+    db_rules.on_update("scheme_is_final", "scheme", "false"),
   ]
 }

@@ -2,7 +2,7 @@
 import json
 import keys { FakeKeys }
 import server/db { Schema }
-import server/scenarios { TestClient, anonymous, as_user }
+import server/scenarios { Reply, TestClient, anonymous, as_user }
 import server/test_db
 
 with scenarios
@@ -50,5 +50,53 @@ test "a token ends when it's replaced or revoked" {
     expect first.get("/accounts").status() == 401 and second.get("/accounts").status() == 200
     expect admin().delete("/accounts/2/token").status() == 204
     expect second.get("/accounts").status() == 401
+  })
+}
+
+// ## Schemes
+
+fn add_scheme(analyst: TestClient, bands: Str, credits: Str = "[]") -> Reply {
+  analyst.post("/schemes", `{"name":"A scheme","bands":` + bands + `,"credits":` + credits + `}`)
+}
+
+const flat_20: Str = `[{"from":0,"rate":0.2}]`
+
+const child_credit: Str =
+  `[{"name":"Child","per":"child","amount":5000,"threshold":40000,"abatement_rate":0.25}]`
+
+test "a scheme reads back as it was defined, until it's deleted" {
+  with_server(() => {
+    ann = add_user("ann", :analyst)
+    id = add_scheme(ann, flat_20, child_credit).int_at("id")
+    scheme = ann.get("/schemes/{id}")
+    expect scheme.json_at("bands") == `[{"from":0.00,"rate":0.2000}]`
+    expect scheme.json_at("credits.0")
+      == `{"name":"Child","per":"child","amount":5000.00,"threshold":40000.00,"abatement_rate":0.2500}`
+    expect ann.get("/schemes").json_at("items") == `[{"id":1,"name":"A scheme"}]`
+    expect ann.delete("/schemes/{id}").status() == 204
+    expect ann.get("/schemes/{id}").status() == 404
+  })
+}
+
+test "bands and credits that make no sense are refused" {
+  with_server(() => {
+    ann = add_user("ann", :analyst)
+    for bands in [
+      `[]`,
+      `[{"from":100,"rate":0.1}]`,
+      `[{"from":0,"rate":0.1},{"from":0,"rate":0.2}]`,
+      `[{"from":0,"rate":0.1},{"from":900,"rate":0.2},{"from":500,"rate":0.3}]`,
+      `[{"from":0,"rate":10.5}]`,
+      `[{"from":0,"rate":-0.1}]`,
+      `[{"from":0,"rate":0.00001}]`,
+    ] {
+      expect add_scheme(ann, bands).status() == 400
+    }
+
+    for (good, bad) in [("5000", "-1"), ("0.25", "-0.25"), ("40000", "-1"), ("child", "dog")] {
+      expect add_scheme(ann, flat_20, child_credit.replace(good, bad)).status() == 400
+    }
+
+    expect ann.get("/schemes").int_at("items.size") == 0
   })
 }

@@ -29,6 +29,7 @@ pub data Credit is Json {
 pub type Credits = List<Credit> where it.size <= 20, "must be at most 20 credits"
 
 pub data Scheme { bands: Bands, credits: Credits }
+pub Scheme is Json { is_saved = true }
 
 // How many cents of an income fall in one band.
 spec fn cents_in_band(bands: [Band], at: Int, cents: Int) -> Int {
