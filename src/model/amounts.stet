@@ -20,3 +20,12 @@ pub const max_household_size = 20
 
 // A number of people in one household.
 pub type Headcount = Int where 0 <= it <= max_household_size
+
+// The sum of the incomes in one household.
+pub type HouseholdIncome = Dollars where -20_000_000_000 <= it <= 20_000_000_000
+
+// A weighted number of households.
+pub type Weighted = Decimal(2)
+
+// How many real households a sample household stands for.
+pub type Weight = Weighted where 0 < it <= 10_000_000

@@ -1,6 +1,6 @@
 // Tax bands and credits, and what they come to at a given income.
 import json { Json }
-import ./amounts { Dollars, Headcount, Income, Rate, Threshold, whole_rate }
+import ./amounts { Dollars, Headcount, HouseholdIncome, Income, Rate, Threshold, whole_rate }
 
 // A band runs up to where the next one begins, and the last has no top.
 pub data Band is Json { from: Threshold, rate: Rate }
@@ -85,7 +85,7 @@ proof fn extra_tax_is_bounded(bands: Bands, count: Int, lower: Int, higher: Int)
 }
 
 // What the credit pays for this many recipients together. What it takes back is rounded down.
-pub fn Credit.paid(self, recipients: Headcount, income: Dollars) -> Dollars {
+pub fn Credit.paid(self, recipients: Headcount, income: HouseholdIncome) -> Dollars {
   claim result.units == max(
     @amount.units * recipients
       - max(income.units - @threshold.units, 0) * @abatement_rate.units / whole_rate,
@@ -102,8 +102,8 @@ pub fn Credit.paid(self, recipients: Headcount, income: Dollars) -> Dollars {
 pub proof fn credit_never_grows(
   credit: Credit,
   recipients: Headcount,
-  lower: Dollars,
-  higher: Dollars,
+  lower: HouseholdIncome,
+  higher: HouseholdIncome,
 ) {
   require lower <= higher
   claim credit.paid(recipients, higher) <= credit.paid(recipients, lower)

@@ -1,0 +1,48 @@
+import ./household { Person }
+import ./tax { Band, Recipient }
+
+const parents_and_two_children = Members {
+  people: [
+    Person { age: 41, income: 60_000 },
+    Person { age: 18, income: 20_000 },
+    Person { age: 17, income: 2_000 },
+    Person { age: 3 },
+  ],
+}
+
+fn credit_per(per: Recipient) -> Credit {
+  Credit { name: "credit", per, amount: 4_000, threshold: 50_000, abatement_rate: 0.1 }
+}
+
+test "an adult's credit shrinks with their own income, and the others with the household's" {
+  expect credit_paid(credit_per(:adult), parents_and_two_children) == 3_000 + 4_000
+  expect credit_paid(credit_per(:child), parents_and_two_children) == 2 * 4_000 - 3_200
+  expect credit_paid(credit_per(:household), parents_and_two_children) == 4_000 - 3_200
+}
+
+const two_bands = Scheme {
+  bands: [Band { from: 0, rate: 0.1 }, Band { from: 50_000, rate: 0.3 }],
+  credits: [credit_per(:child), credit_per(:household)],
+}
+
+test "each person is taxed separately, and every credit is added" {
+  expect net_income(two_bands, parents_and_two_children)
+    == 82_000 - (8_000 + 2_000 + 200) + (4_800 + 800)
+}
+
+test "a credit is paid out when there's no tax to reduce" {
+  expect net_income(two_bands, Members { people: [Person { age: 30 }] }) == 4_000
+}
+
+test "one person's loss doesn't lower another's tax, but it counts toward a credit" {
+  members = Members {
+    people: [Person { age: 30, income: 60_000 }, Person { age: 30, income: -10_000 }],
+  }
+
+  expect net_income(two_bands, members) == 50_000 - 8_000 + 4_000
+}
+
+test "the order of a household's people makes no difference" (scheme: Scheme, members: Members) {
+  expect net_income(scheme, members)
+    == net_income(scheme, Members { people: members.people.reversed() })
+}

@@ -1,0 +1,70 @@
+// A sample household, and its size for comparing incomes.
+import json { Json }
+import sql { Row }
+import ./amounts { Dollars, Headcount, HouseholdIncome, Income, max_household_size }
+
+pub type Region =
+  | northland
+  | auckland
+  | waikato
+  | bay_of_plenty
+  | gisborne
+  | hawkes_bay
+  | taranaki
+  | manawatu_whanganui
+  | wellington
+  | tasman
+  | nelson
+  | marlborough
+  | west_coast
+  | canterbury
+  | otago
+  | southland
+
+pub Region is Json
+pub Region is Row
+
+pub type FamilyType = single | couple | sole_parent | couple_with_children | other
+pub FamilyType is Json
+pub FamilyType is Row
+
+pub type Age = Int where 0 <= it <= 130
+pub data Person is Json { age: Age, income: Income = 0 }
+
+pub fn Person.is_adult(self) -> Bool { @age >= 18 }
+
+pub type People = List<Person> where 1 <= it.size <= max_household_size, "must be 1 to 20 people"
+
+// Everyone who lives in a household.
+pub data Members { people: People }
+pub Members is Json { is_saved = true }
+
+pub fn Members.children(self) -> Headcount { @people.count(person => not person.is_adult()) }
+pub fn Members.adults(self) -> Headcount { @people.count(person => person.is_adult()) }
+pub fn Members.income(self) -> HouseholdIncome { @people.sum(person => Dollars(person.income)) }
+
+// Ages can't tell a couple from flatmates, so the analyst gives the type, and this checks it.
+pub fn Members.could_be(self, family_type: FamilyType) -> Bool {
+  match family_type {
+    :single => @adults() == 1 and @children() == 0
+    :couple => @adults() == 2 and @children() == 0
+    :sole_parent => @adults() == 1 and @children() > 0
+    :couple_with_children => @adults() == 2 and @children() > 0
+    :other => true
+  }
+}
+
+// The modified OECD scale, in tenths: 1 for the oldest person, 0.5 for each other who's 14 or
+// over, and 0.3 for each other who's younger.
+fn Members.scale_in_tenths(self) -> Int {
+  claim result >= 10
+
+  older = @people.count(person => person.age >= 14)
+  younger = @people.size - older
+  if older > 0 { 10 + 5 * (older - 1) + 3 * younger } else { 10 + 3 * (younger - 1) }
+}
+
+// The income on which one person would live as well as these do on `income`, rounded down.
+pub fn Members.adjusted_for_size(self, income: Dollars) -> Dollars {
+  Dollars.units((income.units * 10).floor_div(@scale_in_tenths()))
+}
