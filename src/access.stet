@@ -64,3 +64,11 @@ pub fn accounts(admin: Admin) -> sql.Writable<Accounts, sql.Everyone> {
 pub type Schemes {}
 Schemes is tables.Shared { name = "scheme" }
 pub fn schemes(_: Analyst) -> sql.Writable<Schemes, sql.Everyone> { Schemes.rows() }
+
+pub type Populations {}
+Populations is tables.Shared { name = "population" }
+pub fn populations(_: Analyst) -> sql.Writable<Populations, sql.Everyone> { Populations.rows() }
+
+pub type Households {}
+Households is tables.Shared { name = "household" }
+pub fn households(_: Analyst) -> sql.Writable<Households, sql.Everyone> { Households.rows() }

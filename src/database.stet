@@ -28,5 +28,24 @@ pub Migrations is db.Schema {
       "create table scheme (id bigserial primary key, name text not null, rules jsonb not null)",
     ),
     db_rules.on_update("scheme_is_final", "scheme", "false"),
+    db.step(
+      "create_population",
+      """
+        create table population (
+          id bigserial primary key,
+          name text not null,
+          sample_households bigint not null,
+          households numeric(18, 2) not null);
+        create table household (
+          population_id bigint not null references population on delete cascade,
+          reference text collate "C" not null,
+          weight numeric(18, 2) not null check (weight > 0),
+          region text not null,
+          family_type text not null,
+          members jsonb not null,
+          primary key (population_id, reference))
+        """,
+    ),
+    db_rules.on_update("household_is_final", "household", "false"),
   ]
 }

@@ -11,11 +11,13 @@ import server/http
 import ./access { Role }
 import ./accounts
 import ./database
+import ./populations
 import ./schemes
 
 fn add_routes(edit router: http.Router<Text>) {
   accounts.add_routes(edit router)
   schemes.add_routes(edit router)
+  populations.add_routes(edit router)
   router.health("/healthz", () => true)
 }
 

@@ -100,3 +100,87 @@ test "bands and credits that make no sense are refused" {
     expect ann.get("/schemes").int_at("items.size") == 0
   })
 }
+
+// ## Populations
+
+fn add_population(analyst: TestClient, households: [Text]) -> Reply {
+  analyst.post("/populations", `{"name":"A sample","households":[` + households.join(",") + `]}`)
+}
+
+// `people` has each one's age and income.
+fn household(reference: Str, weight: Str, region: Str, family: Str, people: [(Int, Int)]) -> Text {
+  members = people.map(((age, income)) => "\{\"age\":{age},\"income\":{income}}").join(",")
+  """
+    \{"reference":"{reference}","weight":{weight},"region":"{region}",
+    "family_type":"{family}","people":[{members}]}
+    """
+}
+
+fn single(reference: Str, income: Int, region: Str = "otago") -> Text {
+  household(reference, "100", region, "single", [(30, income)])
+}
+
+fn four_households() -> List<Text> {
+  [
+    household("rich", "100.25", "auckland", "single", [(50, 150_000)]),
+    household("family", "300.5", "auckland", "couple_with_children", [
+      (40, 50_000),
+      (38, 0),
+      (4, 0),
+    ]),
+    household("parent", "200", "otago", "sole_parent", [(30, 20_000), (15, 0), (2, 0)]),
+    household("pair", "399.25", "otago", "couple", [(60, 40_000), (60, 40_000)]),
+  ]
+}
+
+test "a population reads back as it was loaded, until it's deleted" {
+  with_server(() => {
+    ann = add_user("ann", :analyst)
+    id = add_population(ann, four_households()).int_at("id")
+    expect ann.get("/populations").json_at("items.0")
+      == `{"id":1,"name":"A sample","sample_households":4,"households":1000.00}`
+
+    first = ann.get("/populations/{id}/households?limit=3")
+    rest = ann.get("/populations/{id}/households?after={first.text_at("next")}")
+    expect first.int_at("items.size") == 3
+    expect rest.json_at("items")
+      == `[{"reference":"rich","weight":100.25,"region":"auckland",`
+        + `"family_type":"single","people":[{"age":50,"income":150000.00}]}]`
+
+    expect ann.delete("/populations/{id}").status() == 204
+    expect ann.get("/populations/{id}").status() == 404
+    expect ann.get("/populations/{id}/households").status() == 404
+  })
+}
+
+test "one bad household refuses the whole population, and is pointed out" {
+  with_server(() => {
+    ann = add_user("ann", :analyst)
+    for (bad, field) in [
+      (single("a", 5), "reference"),
+      (single("b", 5, "narnia"), "region"),
+      (single("b", 1_000_000_001), "people[0].income"),
+      (household("b", "0", "otago", "single", [(30, 5)]), "weight"),
+      (household("b", "1.005", "otago", "single", [(30, 5)]), "weight"),
+      (household("b", "1", "otago", "couple", [(30, 5)]), "family_type"),
+      (household("b", "1", "otago", "other", []), "people"),
+    ] {
+      reply = add_population(ann, [single("a", 5), bad])
+      expect reply.status() == 400 and reply.contains("households[1].{field}")
+    }
+
+    expect add_population(ann, []).status() == 400
+    expect ann.get("/populations").int_at("items.size") == 0
+  })
+}
+
+test "a population is loaded whole and once, even if the server crashes or a reply is lost" {
+  set_time_limit(120s)
+  with_server(() => {
+    ann = add_user("ann", :analyst).with_header("idempotency-key", "k")
+    _ = simulate(() => add_population(ann, four_households()))
+    id = add_population(ann, four_households()).int_at("id")
+    expect ann.get("/populations").int_at("items.size") == 1
+    expect ann.get("/populations/{id}/households").int_at("items.size") == 4
+  })
+}

@@ -1,7 +1,7 @@
 // A sample household, and its size for comparing incomes.
 import json { Json }
 import sql { Row }
-import ./amounts { Dollars, Headcount, HouseholdIncome, Income, max_household_size }
+import ./amounts { Dollars, Headcount, HouseholdIncome, Income, Weight, max_household_size }
 
 pub type Region =
   | northland
@@ -38,6 +38,17 @@ pub type People = List<Person> where 1 <= it.size <= max_household_size, "must b
 // Everyone who lives in a household.
 pub data Members { people: People }
 pub Members is Json { is_saved = true }
+
+// The analyst's own name for a household, which is unique in its population.
+pub type Reference = Text where 1 <= it.char_count() <= 64
+
+pub data Household {
+  reference: Reference,
+  weight: Weight,
+  region: Region,
+  family_type: FamilyType,
+  members: Members,
+}
 
 pub fn Members.children(self) -> Headcount { @people.count(person => not person.is_adult()) }
 pub fn Members.adults(self) -> Headcount { @people.count(person => person.is_adult()) }
