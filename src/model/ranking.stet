@@ -19,6 +19,7 @@ pub fn standing(household: Household, baseline: Scheme) -> Standing {
 // Equal incomes go in order of reference, so the order of loading makes no difference.
 pub fn poorest_first(households: [Household], baseline: Scheme) -> List<Standing> {
   claim is_permutation(result, households.map(household => standing(household, baseline)))
+  claim result.sum(each => each.household.weight.units) == households.sum(each => each.weight.units)
   claim every i in 0..result.size {
     every j in i..result.size { result[i].adjusted_income <= result[j].adjusted_income }
   }
