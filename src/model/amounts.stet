@@ -29,3 +29,6 @@ pub type Weighted = Decimal(2)
 
 // How many real households a sample household stands for.
 pub type Weight = Weighted where 0 < it <= 10_000_000
+
+// Dollars times a weight, with nothing rounded.
+pub type WeightedDollars = Decimal(4)
