@@ -72,3 +72,11 @@ pub fn populations(_: Analyst) -> sql.Writable<Populations, sql.Everyone> { Popu
 pub type Households {}
 Households is tables.Shared { name = "household" }
 pub fn households(_: Analyst) -> sql.Writable<Households, sql.Everyone> { Households.rows() }
+
+pub type Comparisons {}
+Comparisons is tables.Shared { name = "comparison" }
+pub fn comparisons(_: Analyst) -> sql.Writable<Comparisons, sql.Everyone> { Comparisons.rows() }
+
+pub type Outcomes {}
+Outcomes is tables.Shared { name = "outcome" }
+pub fn outcomes(_: Analyst) -> sql.Writable<Outcomes, sql.Everyone> { Outcomes.rows() }

@@ -47,5 +47,27 @@ pub Migrations is db.Schema {
         """,
     ),
     db_rules.on_update("household_is_final", "household", "false"),
+    db.step(
+      "create_comparison",
+      """
+        create table comparison (
+          id bigserial primary key,
+          population_id bigint not null references population,
+          baseline_id bigint not null references scheme,
+          proposal_id bigint not null references scheme);
+        create table outcome (
+          comparison_id bigint not null references comparison on delete cascade,
+          reference text collate "C" not null,
+          weight numeric(18, 2) not null,
+          region text not null,
+          family_type text not null,
+          tenth integer not null check (tenth between 1 and 10),
+          adjusted_income numeric(18, 2) not null,
+          baseline_income numeric(18, 2) not null,
+          proposed_income numeric(18, 2) not null,
+          primary key (comparison_id, reference))
+        """,
+    ),
+    db_rules.on_update("outcome_is_final", "outcome", "false"),
   ]
 }

@@ -1,6 +1,7 @@
 // These tests run the real server beside an empty database, on a simulated network and clock.
 import json
 import keys { FakeKeys }
+import tasks
 import server/db { Schema }
 import server/scenarios { Reply, TestClient, anonymous, as_user }
 import server/test_db
@@ -182,5 +183,79 @@ test "a population is loaded whole and once, even if the server crashes or a rep
     id = add_population(ann, four_households()).int_at("id")
     expect ann.get("/populations").int_at("items.size") == 1
     expect ann.get("/populations/{id}/households").int_at("items.size") == 4
+  })
+}
+
+// ## Comparisons
+
+fn post_comparison(analyst: TestClient, population: Int, baseline: Int, proposal: Int) -> Reply {
+  body = json.object()
+    .int("population_id", population)
+    .int("baseline_id", baseline)
+    .int("proposal_id", proposal)
+  analyst.post("/comparisons", body.finish())
+}
+
+const top_rate_30: Str = `[{"from":0,"rate":0.2},{"from":100000,"rate":0.3}]`
+
+// Compares a flat 20% with a proposal that pays for a child credit by a higher top rate.
+fn compare(analyst: TestClient, households: [Text]) -> Int {
+  population = add_population(analyst, households).int_at("id")
+  baseline = add_scheme(analyst, flat_20).int_at("id")
+  proposal = add_scheme(analyst, top_rate_30, child_credit).int_at("id")
+  post_comparison(analyst, population, baseline, proposal).int_at("id")
+}
+
+test "a comparison keeps what it was made from, until it's deleted" {
+  with_server(() => {
+    ann = add_user("ann", :analyst)
+    id = compare(ann, four_households())
+    expect ann.get("/comparisons").json_at("items")
+      == `[{"id":1,"population_id":1,"baseline_id":1,"proposal_id":2}]`
+
+    sources = ["/populations/1", "/schemes/1", "/schemes/2"]
+    for path in sources { expect ann.delete(path).status() == 409 }
+    expect ann.delete("/comparisons/{id}").status() == 204
+    expect ann.get("/comparisons/{id}").status() == 404
+    for path in sources { expect ann.delete(path).status() == 204 }
+  })
+}
+
+test "a comparison of something that doesn't exist is refused" {
+  with_server(() => {
+    ann = add_user("ann", :analyst)
+    _ = compare(ann, four_households())
+    for (reply, field) in [
+      (post_comparison(ann, 9, 1, 2), "population_id"),
+      (post_comparison(ann, 1, 9, 2), "baseline_id"),
+      (post_comparison(ann, 1, 1, 9), "proposal_id"),
+    ] {
+      expect reply.status() == 400 and reply.contains(field)
+    }
+  })
+}
+
+test "a comparison that's too large to add up is refused" {
+  with_server(() => {
+    ann = add_user("ann", :analyst)
+    _ = compare(ann, four_households())
+    tycoons = household("a", "10000000", "otago", "single", [(30, 1_000_000_000)])
+    expect post_comparison(ann, add_population(ann, [tycoons]).int_at("id"), 1, 2).status() == 422
+  })
+}
+
+test "when one analyst compares a population as another deletes it, just one of them does" {
+  with_server(() => {
+    (ann, bo) = (add_user("ann", :analyst), add_user("bo", :analyst))
+    _ = ann.delete("/comparisons/{compare(ann, four_households())}")
+    statuses = tasks.map_index(2, i => {
+      if i == 0 {
+        post_comparison(ann, 1, 1, 2).status()
+      } else {
+        bo.delete("/populations/1").status()
+      }
+    })
+
+    expect statuses == [201, 409] or statuses == [400, 204]
   })
 }

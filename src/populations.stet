@@ -41,6 +41,16 @@ data HouseholdRow is Row {
   members: json.AsText<Members>,
 }
 
+fn HouseholdRow.household(self) -> Household {
+  Household {
+    reference: @reference,
+    weight: @weight,
+    region: @region,
+    family_type: @family_type,
+    members: @members.value,
+  }
+}
+
 type Sample = List<HouseholdView> where 1 <= it.size <= 50_000, "must be 1 to 50,000 households"
 
 data NewPopulation is Json { name: Name, households: Sample }
@@ -108,6 +118,13 @@ fn list_households(analyst: Analyst, edit tx: Tx, id: Int, paging: Paging) -> Pa
   })
 
   Page { items, next: page.next }
+}
+
+// Returns none if there's no such population, since every one has a household.
+pub fn find_households(analyst: Analyst, edit tx: Tx, id: Int) -> List<Household>? {
+  rows =
+    tx.all<HouseholdRow>("select * from {access.households(analyst)} where population_id = {id}")
+  if rows.is_empty() { none } else { rows.map(found => found.household()) }
 }
 
 fn delete_population(analyst: Analyst, edit tx: Tx, id: Int) {

@@ -47,6 +47,10 @@ fn show_scheme(analyst: Analyst, id: Int) -> SchemeView {
   }
 }
 
+pub fn find(analyst: Analyst, edit tx: Tx, id: Int) -> Scheme? {
+  (try tx.find<Stored>(access.schemes(analyst), id)).rules.value
+}
+
 fn delete_scheme(analyst: Analyst, edit tx: Tx, id: Int) {
   tx.must_change("delete from {access.schemes(analyst)} where id = {id}")
 }
