@@ -11,6 +11,7 @@ import server/http
 import ./access { Role }
 import ./accounts
 import ./database
+import ./results
 import ./comparisons
 import ./populations
 import ./schemes
@@ -20,6 +21,7 @@ fn add_routes(edit router: http.Router<Text>) {
   schemes.add_routes(edit router)
   populations.add_routes(edit router)
   comparisons.add_routes(edit router)
+  results.add_routes(edit router)
   router.health("/healthz", () => true)
 }
 

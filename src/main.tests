@@ -259,3 +259,96 @@ test "when one analyst compares a population as another deletes it, just one of 
     expect statuses == [201, 409] or statuses == [400, 204]
   })
 }
+
+// ## Results
+
+// One field of each item in a list, with spaces between them.
+fn column(reply: Reply, list: Str, field: Str) -> Text {
+  List
+    .filled_by(reply.int_at("{list}.size"), at => reply.json_at("{list}.{at}.{field}"))
+    .join(" ")
+    .replace(`"`, "")
+}
+
+// The sole parent gains $10,000, the family gains $2,500, and the rich one loses $5,000.
+test "the tables match figures worked by hand" {
+  with_server(() => {
+    ann = add_user("ann", :analyst)
+    tables = ann.get("/comparisons/{compare(ann, four_households())}/tables")
+    expect tables.json_at("total")
+      == `{"group":"all","households":1000.00,"winners":500.50,"losers":100.25,"unchanged":399.25,`
+        + `"gains":2751250.0000,"losses":501250.0000,"cost":2250000.0000,"average_change":2250.00,`
+        + `"sample":{"winners":2,"losers":1,"unchanged":1}}`
+
+    expect column(tables, "by_tenth", "average_change")
+      == "null 10000.00 null 2500.00 null null null 0.00 null -5000.00"
+    expect column(tables, "by_family_type", "group")
+      == "single couple sole_parent couple_with_children other"
+    expect column(tables, "by_family_type", "cost")
+      == "-501250.0000 0.0000 2000000.0000 751250.0000 0.0000"
+    expect tables.text_at("by_region.1.group") == "auckland"
+    expect tables.json_at("by_region.1.cost") == "250000.0000"
+  })
+}
+
+test "an analyst drills into any group, whose households keep their national tenths" {
+  with_server(() => {
+    ann = add_user("ann", :analyst)
+    _ = compare(ann, [single("elsewhere", 1)])
+    path = "/comparisons/{compare(ann, four_households())}"
+    for (query, references, households) in [
+      ("", "parent family pair rich", "1000.00"),
+      ("tenth=4", "family", "300.50"),
+      ("family_type=couple", "pair", "399.25"),
+      ("region=auckland", "family rich", "400.75"),
+      ("outcome=winner", "parent family", "500.50"),
+      ("outcome=loser", "rich", "100.25"),
+      ("outcome=unchanged", "pair", "399.25"),
+      ("region=otago&outcome=winner&tenth=2", "parent", "200.00"),
+      ("region=nelson", "", "0.00"),
+    ] {
+      expect column(ann.get("{path}/households?{query}"), "items", "reference") == references
+      expect ann.get("{path}/tables?{query}").json_at("total.households") == households
+    }
+
+    expect ann.get("{path}/tables?region=auckland").json_at("by_tenth.3.households") == "300.50"
+    next = ann.get("{path}/households?limit=3").text_at("next")
+    expect column(ann.get("{path}/households?after={next}"), "items", "reference") == "rich"
+
+    for query in ["tenth=11", "region=narnia"] {
+      expect ann.get("{path}/tables?{query}").status() == 400
+    }
+
+    for part in ["tables", "households", "households/rich"] {
+      expect ann.get("/comparisons/9/{part}").status() == 404
+    }
+  })
+}
+
+test "a household's working shows each person's tax and each credit" {
+  with_server(() => {
+    ann = add_user("ann", :analyst)
+    people = [(40, 110_000), (38, 10_000), (4, 0), (3, 0), (2, 0), (1, 0), (0, 0)]
+    id = compare(ann, [household("a/b", "1", "otago", "couple_with_children", people)])
+    detail = ann.get("/comparisons/{id}/households/a%2Fb")
+    expect column(detail, "baseline.people", "tax").starts_with("22000.00 2000.00 0.00")
+    expect column(detail, "proposal.people", "tax").starts_with("23000.00 2000.00 0.00")
+    expect detail.json_at("proposal.credits") == `[{"name":"Child","paid":5000.00}]`
+    expect detail.json_at("household.baseline_income") == "96000.00"
+    expect detail.json_at("household.proposed_income") == "100000.00"
+    expect ann.get("/comparisons/{id}/households/a").status() == 404
+  })
+}
+
+test "households keep their tenths under a proposal that reverses their order" {
+  with_server(() => {
+    ann = add_user("ann", :analyst)
+    mild = compare(ann, four_households())
+    drastic = add_scheme(ann, `[{"from":0,"rate":1}]`, child_credit).int_at("id")
+    for id in [mild, post_comparison(ann, 1, 1, drastic).int_at("id")] {
+      found = ann.get("/comparisons/{id}/households")
+      expect column(found, "items", "reference") == "parent family pair rich"
+      expect column(found, "items", "tenth") == "2 4 8 10"
+    }
+  })
+}

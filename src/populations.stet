@@ -127,6 +127,15 @@ pub fn find_households(analyst: Analyst, edit tx: Tx, id: Int) -> List<Household
   if rows.is_empty() { none } else { rows.map(found => found.household()) }
 }
 
+pub fn find_household(analyst: Analyst, edit tx: Tx, id: Int, reference: Str) -> Household? {
+  found = try tx.one<HouseholdRow>("""
+    select * from {access.households(analyst)}
+    where population_id = {id} and reference = {reference}
+    """)
+
+  found.household()
+}
+
 fn delete_population(analyst: Analyst, edit tx: Tx, id: Int) {
   tx.must_change("delete from {access.populations(analyst)} where id = {id}")
 }

@@ -1,5 +1,5 @@
 // Adds up outcomes, for the whole population and for each group in it.
-import ./amounts { Weighted, WeightedDollars }
+import ./amounts { Dollars, Weighted, WeightedDollars }
 import ./household { FamilyType, Region }
 import ./outcomes { Outcome }
 
@@ -16,6 +16,12 @@ pub fn Tally.households(self) -> Weighted {
 
 // What households gain, the government pays. So a proposal that raises money has a negative cost.
 pub fn Tally.cost(self) -> WeightedDollars { @winners.change + @losers.change }
+
+// The mean change for a household, to the nearest cent. An empty group has none.
+pub fn Tally.average_change(self) -> Dollars? {
+  if @households() == 0 { return none }
+  Dollars.units(@cost().units.mul_div(1, @households().units, :half_even) else panic("a mean fits"))
+}
 
 fn Tally.add(edit self, outcome: Outcome) {
   claim every measure: Measure {

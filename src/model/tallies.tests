@@ -1,4 +1,4 @@
-import ./amounts { Dollars, Weight }
+import ./amounts { Weight }
 import ./ranking { Tenth }
 
 fn changed(change: Dollars, weight: Weight, tenth: Tenth = 1) -> Outcome {
@@ -20,6 +20,7 @@ test "a cent makes a winner or a loser, and no part of a cent is lost" {
   expect found.losers == Count { sample: 1, households: 3, change: -0.03 }
   expect found.unchanged == Count { sample: 1, households: 4, change: 0 }
   expect found.cost() == 24.9701 and found.households() == 9.51 and found.sample() == 4
+  expect found.average_change() == 2.63 and total([]).average_change() is none
 }
 
 test "a household is counted in the row that has its group's name" (

@@ -1,0 +1,182 @@
+// What analysts see of a comparison: the tables for any group, its households, and the working for
+// one of them. Nothing is withheld here.
+import error
+import json { Json }
+import sql
+import server/db { Page, Tx }
+import server/http
+import server/verbs { Verbs }
+import ./access { Analyst, Outcomes }
+import ./api { Paging }
+import ./comparisons
+import ./model/amounts { Dollars, Weighted, WeightedDollars }
+import ./model/assessment
+import ./model/household { FamilyType, Members, Region }
+import ./model/outcomes { Outcome }
+import ./model/ranking { Tenth }
+import ./model/tallies { Breakdown, Tables, Tally }
+import ./model/tax { Scheme }
+import ./populations
+import ./schemes
+
+pub fn add_routes(edit router: http.Router<Text>) {
+  router.with(
+    api.whole_population,
+    group => group.query("GET /comparisons/:id/tables", show_tables),
+  )
+  router.query("GET /comparisons/:id/households", list_households)
+  router.query("GET /comparisons/:id/households/:reference*", show_household)
+}
+
+// ## Groups
+
+type Verdict = winner | loser | unchanged
+
+// The households that match every field that's given.
+pub data Group is http.Query {
+  tenth: Tenth? = none,
+  family_type: FamilyType? = none,
+  region: Region? = none,
+  outcome: Verdict? = none,
+}
+
+fn outcomes_in(analyst: Analyst, id: Int, group: Group) -> sql.Rows<Outcomes> {
+  var rows = access.outcomes(analyst).read_only().where("comparison_id = {id}")
+  if group.tenth is some(tenth) { rows = rows.where("tenth = {tenth}") }
+  if group.family_type is some(family_type) { rows = rows.where("family_type = {family_type}") }
+  if group.region is some(region) { rows = rows.where("region = {region}") }
+  match group.outcome else return rows {
+    :winner => rows.where("proposed_income > baseline_income")
+    :loser => rows.where("proposed_income < baseline_income")
+    :unchanged => rows.where("proposed_income = baseline_income")
+  }
+}
+
+fn list_households(
+  analyst: Analyst,
+  edit tx: Tx,
+  id: Int,
+  group: Group,
+  paging: Paging,
+) -> Page<Outcome> {
+  _ = comparisons.get(analyst, edit tx, id)
+  tx.page<Outcome>(outcomes_in(analyst, id, group), "adjusted_income, reference", paging.page())
+}
+
+// ## Tables
+
+// Fails with 404 if there's no such comparison.
+pub fn tabulate(analyst: Analyst, edit tx: Tx, id: Int, group: Group) -> Tables {
+  _ = comparisons.get(analyst, edit tx, id)
+  tallies.tabulate(tx.all<Outcome>("select * from {outcomes_in(analyst, id, group)}"))
+}
+
+data SampleView { winners: Int, losers: Int, unchanged: Int }
+
+data RowView {
+  group: Text,
+  households: Weighted,
+  winners: Weighted,
+  losers: Weighted,
+  unchanged: Weighted,
+  gains: WeightedDollars,
+  losses: WeightedDollars,
+  cost: WeightedDollars,
+  average_change: Dollars?,
+  sample: SampleView,
+}
+
+RowView is Json { writes_null = true }
+
+data TablesView is Json {
+  total: RowView,
+  by_tenth: List<RowView>,
+  by_family_type: List<RowView>,
+  by_region: List<RowView>,
+}
+
+fn show_tables(analyst: Analyst, edit tx: Tx, id: Int, group: Group) -> TablesView {
+  tables = tabulate(analyst, edit tx, id, group)
+  TablesView {
+    total: row_view("all", tables.total),
+    by_tenth: row_views(:tenth, tables.by_tenth),
+    by_family_type: row_views(:family_type, tables.by_family_type),
+    by_region: row_views(:region, tables.by_region),
+  }
+}
+
+fn row_views(breakdown: Breakdown, rows: [Tally]) -> List<RowView> {
+  groups = breakdown.groups()
+  List.filled_by(rows.size, at => row_view(groups[at], rows[at]))
+}
+
+fn row_view(group: Str, tally: Tally) -> RowView {
+  RowView {
+    group,
+    households: tally.households(),
+    winners: tally.winners.households,
+    losers: tally.losers.households,
+    unchanged: tally.unchanged.households,
+    gains: tally.winners.change,
+    losses: -tally.losers.change,
+    cost: tally.cost(),
+    average_change: tally.average_change(),
+    sample: SampleView {
+      winners: tally.winners.sample,
+      losers: tally.losers.sample,
+      unchanged: tally.unchanged.sample,
+    },
+  }
+}
+
+// ## One household
+
+data PersonTax { age: Int, income: Dollars, tax: Dollars }
+data CreditPaid { name: Text, paid: Dollars }
+data Working { people: List<PersonTax>, credits: List<CreditPaid> }
+data HouseholdDetail is Json { household: Outcome, baseline: Working, proposal: Working }
+
+fn show_household(
+  analyst: Analyst,
+  edit tx: Tx,
+  id: Int,
+  reference: http.WithSlashes,
+) -> HouseholdDetail {
+  comparison = comparisons.get(analyst, edit tx, id)
+  outcome = error.found(
+    tx.one<Outcome>(
+      "select * from {outcomes_in(analyst, id, Group {})} where reference = {reference.text}"
+    )
+  )
+
+  household = populations.find_household(
+    analyst,
+    edit tx,
+    comparison.population_id,
+    outcome.reference,
+  ) else panic("a comparison's population can't be deleted")
+  baseline = schemes.find(analyst, edit tx, comparison.baseline_id)
+    else panic("a comparison's baseline can't be deleted")
+  proposal = schemes.find(analyst, edit tx, comparison.proposal_id)
+    else panic("a comparison's proposal can't be deleted")
+
+  HouseholdDetail {
+    household: outcome,
+    baseline: working(baseline, household.members),
+    proposal: working(proposal, household.members),
+  }
+}
+
+fn working(scheme: Scheme, members: Members) -> Working {
+  Working {
+    people: members.people.map(person => PersonTax {
+      age: person.age,
+      income: person.income,
+      tax: tax.income_tax(scheme.bands, person.income),
+    }),
+    credits: scheme.credits.map(credit => CreditPaid {
+      name: credit.name,
+      paid: assessment.credit_paid(credit, members),
+    }),
+  }
+}
