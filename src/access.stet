@@ -5,7 +5,7 @@ import json { Json }
 import keys
 import sql { Row }
 import server/auth
-import server/http { Staff }
+import server/http { SignedIn, Staff }
 import server/row_ids { Id }
 import server/tables
 import server/verbs
@@ -80,3 +80,13 @@ pub fn comparisons(_: Analyst) -> sql.Writable<Comparisons, sql.Everyone> { Comp
 pub type Outcomes {}
 Outcomes is tables.Shared { name = "outcome" }
 pub fn outcomes(_: Analyst) -> sql.Writable<Outcomes, sql.Everyone> { Outcomes.rows() }
+
+// ## The one table that advisers reach
+
+pub type Publications {}
+Publications is tables.Shared { name = "publication" }
+pub fn publications(_: SignedIn<Text>) -> sql.Rows<Publications> { Publications.rows().read_only() }
+
+pub fn publications_to_change(_: Analyst) -> sql.Writable<Publications, sql.Everyone> {
+  Publications.rows()
+}

@@ -69,5 +69,17 @@ pub Migrations is db.Schema {
         """,
     ),
     db_rules.on_update("outcome_is_final", "outcome", "false"),
+    db.step(
+      "create_publication",
+      """
+        create table publication (
+          id bigserial primary key,
+          comparison_id bigint not null unique references comparison,
+          title text not null,
+          published_at timestamptz not null default now(),
+          tables jsonb not null)
+        """,
+    ),
+    db_rules.on_update("publication_is_final", "publication", "false"),
   ]
 }

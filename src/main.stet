@@ -11,6 +11,7 @@ import server/http
 import ./access { Role }
 import ./accounts
 import ./database
+import ./publications
 import ./results
 import ./comparisons
 import ./populations
@@ -22,6 +23,7 @@ fn add_routes(edit router: http.Router<Text>) {
   populations.add_routes(edit router)
   comparisons.add_routes(edit router)
   results.add_routes(edit router)
+  publications.add_routes(edit router)
   router.health("/healthz", () => true)
 }
 
@@ -35,6 +37,7 @@ fn main() {
     fail config.invalid("ADMIN_TOKEN", "it's under 16 bytes, so it could be guessed")
   }
 
+  policy = publications.Policy { min_sample: settings.int("MIN_SAMPLE", 1) else 10 }
   http_config = http.Config { max_body: 65_536, staff_role: Int(Role.admin) }
 
   // Check the settings first, since a migration can't be undone.
@@ -48,7 +51,7 @@ fn main() {
   // Up to four cores serve requests. They share what's created above, and the database's
   // connections.
   cores.each(config.core_count(port), _ => {
-    with Db = opened {
+    with Db = opened, settings.Given = settings.give(policy) {
       http.serve(
         host,
         port,

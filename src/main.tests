@@ -3,7 +3,7 @@ import json
 import keys { FakeKeys }
 import tasks
 import server/db { Schema }
-import server/scenarios { Reply, TestClient, anonymous, as_user }
+import server/scenarios { Reply, TestClient, anonymous, as_user, kill, start }
 import server/test_db
 
 with scenarios
@@ -350,5 +350,82 @@ test "households keep their tenths under a proposal that reverses their order" {
       expect column(found, "items", "reference") == "parent family pair rich"
       expect column(found, "items", "tenth") == "2 4 8 10"
     }
+  })
+}
+
+// ## Publications
+
+fn publish(analyst: TestClient, comparison: Int) -> Reply {
+  analyst.post("/comparisons/{comparison}/publication", `{"title":"A child credit"}`)
+}
+
+// Each of these loses $1,000 and stands for 100 households.
+fn losers_in(region: Str, count: Size) -> List<Text> {
+  List.filled_by(count, at => single("{region} {at}", 110_000, region))
+}
+
+fn three_regions() -> List<Text> {
+  losers_in("northland", 2) + losers_in("auckland", 12) + losers_in("waikato", 10)
+}
+
+test "an adviser sees published tables, less a small region and the one that covers it" {
+  with_server(() => {
+    (ann, vic) = (add_user("ann", :analyst), add_user("vic", :adviser))
+    comparison = compare(ann, three_regions())
+    expect vic.get("/publications").int_at("items.size") == 0
+
+    shown = vic.get("/publications/{publish(ann, comparison).int_at("id")}")
+    expect shown.text_at("title") == "A child credit" and shown.int_at("tables.min_sample") == 10
+    expect shown.json_at("tables.total")
+      == `{"group":"all","cost":-2400000.0000,"winners":0.00,"losers":2400.00,"unchanged":0.00}`
+    expect shown.json_at("tables.by_region.0")
+      == `{"group":"northland","cost":null,"winners":null,"losers":null,"unchanged":null}`
+    expect column(shown, "tables.by_region", "cost").starts_with("null -1200000.0000 null null")
+    expect column(shown, "tables.by_region", "losers").starts_with("null 1200.00 null null")
+    expect column(shown, "tables.by_family_type", "losers") == "2400.00 null null null null"
+    expect column(shown, "tables.by_tenth", "cost").replace("null", "").is_blank()
+
+    expect ann.get("/comparisons/{comparison}/tables").json_at("by_region.0.losers") == "200.00"
+  })
+}
+
+test "a few winners withhold the counts, and a tiny sample withholds even the total" {
+  with_server(() => {
+    ann = add_user("ann", :analyst)
+    _ = publish(ann, compare(ann, three_regions() + four_households()))
+    expect ann.get("/publications/1").json_at("tables.total")
+      == `{"group":"all","cost":-150000.0000,"winners":null,"losers":null,"unchanged":null}`
+
+    _ = publish(ann, compare(ann, four_households()))
+    expect ann.get("/publications/2").json_at("tables.total")
+      == `{"group":"all","cost":null,"winners":null,"losers":null,"unchanged":null}`
+  })
+}
+
+test "a publication outlasts a restart, and keeps the minimum that it was made under" {
+  with_server(() => {
+    ann = add_user("ann", :analyst)
+    before = ann.get("/publications/{publish(ann, compare(ann, three_regions())).int_at("id")}")
+    kill()
+    start(["MIN_SAMPLE=2"])
+    expect ann.get("/publications/1").body == before.body
+
+    after = ann.get("/publications/{publish(ann, compare(ann, three_regions())).int_at("id")}")
+    expect column(after, "tables.by_region", "losers").starts_with("200.00 1200.00 1000.00 null")
+  })
+}
+
+test "a comparison is published once, and stays until that's withdrawn" {
+  with_server(() => {
+    analysts = [add_user("ann", :analyst), add_user("bo", :analyst)]
+    (ann, vic) = (analysts[0], add_user("vic", :adviser))
+    comparison = compare(ann, four_households())
+    expect tasks.map_index(2, i => publish(analysts[i], comparison).status()).sorted() == [201, 409]
+    expect publish(ann, 9).status() == 404
+    expect ann.delete("/comparisons/{comparison}").status() == 409
+
+    path = "/publications/{vic.get("/publications").int_at("items.0.id")}"
+    expect ann.delete(path).status() == 204 and vic.get(path).status() == 404
+    expect ann.delete("/comparisons/{comparison}").status() == 204
   })
 }
