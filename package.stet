@@ -8,3 +8,7 @@ limits src/main.stet
   // One file says which rows a statement can reach. Plain SQL can reach any.
   only src/access may use server/tables
   nobody may use db.unchecked
+
+  // Every route but these needs an analyst or an admin, and no route is public.
+  only src/publications may use http.SignedIn.admit
+  nobody may use http.Anyone.admit

@@ -1,7 +1,9 @@
 // These tests run the real server beside an empty database, on a simulated network and clock.
+import error
 import json
 import keys { FakeKeys }
 import tasks
+import server/access_test { Customer }
 import server/db { Schema }
 import server/scenarios { Reply, TestClient, anonymous, as_user, kill, start }
 import server/test_db
@@ -427,5 +429,55 @@ test "a comparison is published once, and stays until that's withdrawn" {
     path = "/publications/{vic.get("/publications").int_at("items.0.id")}"
     expect ann.delete(path).status() == 204 and vic.get(path).status() == 404
     expect ann.delete("/comparisons/{comparison}").status() == 204
+  })
+}
+
+// ## Every route and table
+
+fn set_up_team(name: Str) -> Customer {
+  (analyst, adviser) = (add_user("{name} analyst", :analyst), add_user("{name} adviser", :adviser))
+  comparison = compare(analyst, [single("{name} household", 110_000), single("{name} other", 5)])
+  _ = analyst.get("/comparisons/{comparison}/households/{"{name} household".percent_encode()}")
+  _ = publish(analyst, comparison)
+  _ = publish(analyst, post_comparison(analyst, 1, 1, 2).int_at("id"))
+  _ = adviser.get("/publications?after={adviser.get("/publications?limit=1").text_at("next")}")
+
+  // So that the test has something to publish, and something that's free to be deleted.
+  _ = compare(analyst, four_households())
+  _ = add_population(analyst, four_households())
+  _ = analyst.delete("/schemes/{add_scheme(analyst, flat_20).int_at("id")}")
+
+  Customer {
+    people: [analyst, adviser],
+    staff: [admin()],
+    staff_only: ["/accounts/*"],
+    refused: [
+      (adviser, "/* except /publications/* /healthz"),
+      (adviser, "POST PUT PATCH DELETE /*"),
+    ],
+    never_sees: [([adviser], "select reference from household")],
+    never_changes: [([adviser], "select * from publication")],
+  }
+}
+
+// This finds each route by itself, including any that's added later.
+test "advisers reach nothing but published tables" {
+  set_time_limit(5m)
+  access_test.run(with_server, set_up_team, [:shared("/*")], read_rows: test_db.rows)
+}
+
+test "the database refuses to change a scheme, a household, an outcome or a publication" {
+  with_server(() => {
+    ann = add_user("ann", :analyst)
+    _ = publish(ann, compare(ann, four_households()))
+    with db.Pool = db.new_pool(), db.Db = test_db.of_scene() {
+      expect db.execute("update scheme set name = 'other'") fails error.Error { status: 500, .. }
+      expect db.execute("update household set weight = 1") fails error.Error { status: 500, .. }
+      expect db.execute("update outcome set tenth = 1") fails error.Error { status: 500, .. }
+      expect db.execute("update publication set title = 'other'") fails error.Error {
+        status: 500,
+        ..,
+      }
+    }
   })
 }
