@@ -481,3 +481,14 @@ test "the database refuses to change a scheme, a household, an outcome or a publ
     }
   })
 }
+
+test "an adviser can't delete anything, even what an analyst could" {
+  with_server(() => {
+    (ann, vic) = (add_user("ann", :analyst), add_user("vic", :adviser))
+    _ = publish(ann, compare(ann, four_households()))
+    for path in ["/publications/1", "/comparisons/1", "/populations/1", "/schemes/1"] {
+      expect vic.delete(path).status() == 403 and anonymous().get(path).status() == 401
+      expect ann.delete(path).status() == 204
+    }
+  })
+}
