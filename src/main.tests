@@ -321,7 +321,7 @@ test "an analyst drills into any group, whose households keep their national ten
       expect ann.get("{path}/tables?{query}").status() == 400
     }
 
-    for part in ["tables", "households", "households/rich"] {
+    for part in ["tables", "households", "working?reference=rich"] {
       expect ann.get("/comparisons/9/{part}").status() == 404
     }
   })
@@ -331,14 +331,14 @@ test "a household's working shows each person's tax and each credit" {
   with_server(() => {
     ann = add_user("ann", :analyst)
     people = [(40, 110_000), (38, 10_000), (4, 0), (3, 0), (2, 0), (1, 0), (0, 0)]
-    id = compare(ann, [household("a/b", "1", "otago", "couple_with_children", people)])
-    detail = ann.get("/comparisons/{id}/households/a%2Fb")
+    id = compare(ann, [household("../a;b", "1", "otago", "couple_with_children", people)])
+    detail = ann.get("/comparisons/{id}/working?reference=..%2Fa%3Bb")
     expect column(detail, "baseline.people", "tax").starts_with("22000.00 2000.00 0.00")
     expect column(detail, "proposal.people", "tax").starts_with("23000.00 2000.00 0.00")
     expect detail.json_at("proposal.credits") == `[{"name":"Child","paid":5000.00}]`
     expect detail.json_at("household.baseline_income") == "96000.00"
     expect detail.json_at("household.proposed_income") == "100000.00"
-    expect ann.get("/comparisons/{id}/households/a").status() == 404
+    expect ann.get("/comparisons/{id}/working?reference=a").status() == 404
   })
 }
 
@@ -437,7 +437,9 @@ test "a comparison is published once, and stays until that's withdrawn" {
 fn set_up_team(name: Str) -> Customer {
   (analyst, adviser) = (add_user("{name} analyst", :analyst), add_user("{name} adviser", :adviser))
   comparison = compare(analyst, [single("{name} household", 110_000), single("{name} other", 5)])
-  _ = analyst.get("/comparisons/{comparison}/households/{"{name} household".percent_encode()}")
+  _ = analyst.get(
+    "/comparisons/{comparison}/working?reference={"{name} household".percent_encode()}"
+  )
   _ = publish(analyst, comparison)
   _ = publish(analyst, post_comparison(analyst, 1, 1, 2).int_at("id"))
   _ = adviser.get("/publications?after={adviser.get("/publications?limit=1").text_at("next")}")

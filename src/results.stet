@@ -25,7 +25,7 @@ pub fn add_routes(edit router: http.Router<Text>) {
     group => group.query("GET /comparisons/:id/tables", show_tables),
   )
   router.query("GET /comparisons/:id/households", list_households)
-  router.query("GET /comparisons/:id/households/:reference*", show_household)
+  router.query("GET /comparisons/:id/working", show_household)
 }
 
 // ## Groups
@@ -131,21 +131,19 @@ fn row_view(group: Str, tally: Tally) -> RowView {
 
 // ## One household
 
+// This is in the query, since a reference such as ".." can't be part of a path.
+data Wanted is http.Query { reference: Text }
+
 data PersonTax { age: Int, income: Dollars, tax: Dollars }
 data CreditPaid { name: Text, paid: Dollars }
 data Working { people: List<PersonTax>, credits: List<CreditPaid> }
 data HouseholdDetail is Json { household: Outcome, baseline: Working, proposal: Working }
 
-fn show_household(
-  analyst: Analyst,
-  edit tx: Tx,
-  id: Int,
-  reference: http.WithSlashes,
-) -> HouseholdDetail {
+fn show_household(analyst: Analyst, edit tx: Tx, id: Int, wanted: Wanted) -> HouseholdDetail {
   comparison = comparisons.get(analyst, edit tx, id)
   outcome = error.found(
     tx.one<Outcome>(
-      "select * from {outcomes_in(analyst, id, Group {})} where reference = {reference.text}"
+      "select * from {outcomes_in(analyst, id, Group {})} where reference = {wanted.reference}"
     )
   )
 
