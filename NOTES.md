@@ -27,3 +27,24 @@ SPEC.md is a brief, so these were decided without the owner.
 6. An adviser never sees a cell that's based on too few sample households, and can't get one by
    subtracting a table's other rows from its total.
 7. Advisers see published tables, and nothing else.
+
+## Other rules
+- Analysts are one team, and any of them may read, publish, withdraw or delete anything.
+- Nothing is edited once it's added. Deleting a scheme or a population that a comparison uses, or a
+  comparison that's published, gets 409.
+- A population is loaded in one request, and one bad household refuses all of it.
+- A household's reference is unique in its population. Its family type has to fit its numbers of adults
+  and children, except that `other` fits any.
+- An income may be negative. That pays no tax, and lowers the household's income for credits and ranking.
+- A group that's drilled into keeps the whole population's tenths.
+- Only a whole population's tables are published, and a comparison has one publication at a time.
+- A publication keeps the `MIN_SAMPLE` that it was made under.
+- A row's winners, losers and unchanged are withheld together, and its cost separately. A group with no
+  sample households is withheld too.
+- If subtracting from a total would expose a few households, the smallest row that covers them is also
+  withheld. A reader can still tell that a withheld figure is zero when the remainder is.
+- The limits are 50,000 households and 64 MiB for a population, 20 people in a household, 50 bands and
+  20 credits in a scheme, $1 billion for an income or a threshold, $1 million for a credit, and 10
+  million for a weight.
+- A comparison whose weighted gains and losses together pass $100 trillion gets 422.
+- The token in `ADMIN_TOKEN` can only be changed by changing that setting.
