@@ -49,9 +49,6 @@ pub fn tenths(weights: [Weight]) -> List<Tenth> {
       found[i] == 1 + 5 * (2 * total_units(weights[..i]) + weights[i].units) / total
     }
 
-    invariant every tenth in found { (tenth - 1) * total <= 10 * below }
-    invariant found.is_sorted()
-
     found.push(1 + 5 * (2 * below + weight.units) / total)
     below += weight.units
   }

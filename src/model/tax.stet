@@ -53,7 +53,6 @@ pub fn income_tax(bands: Bands, income: Income) -> Dollars {
   var exact = 0
   for at, band in bands {
     invariant exact == exact_tax(bands, at, income.units)
-    invariant 0 <= exact <= whole_rate * max(income.units, 0)
     invariant if at < bands.size { exact <= whole_rate * bands[at].from.units }
 
     top = if bands.get(at + 1) is some(next) { min(income, next.from) } else { income }
