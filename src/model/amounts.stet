@@ -24,6 +24,12 @@ pub type Headcount = Int where 0 <= it <= max_household_size
 // The sum of the incomes in one household.
 pub type HouseholdIncome = Dollars where -20_000_000_000 <= it <= 20_000_000_000
 
+// The most that one credit can pay a household is its largest amount for each person.
+pub type CreditPaid = Dollars where 0 <= it <= 20_000_000
+
+// A household's income after tax and credits, of which there are at most 20.
+pub type NetIncome = Dollars where -20_000_000_000 <= it <= 20_400_000_000
+
 // A weighted number of households.
 pub type Weighted = Decimal(2)
 

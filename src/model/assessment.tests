@@ -46,3 +46,12 @@ test "the order of a household's people makes no difference" (scheme: Scheme, me
   expect net_income(scheme, members)
     == net_income(scheme, Members { people: members.people.reversed() })
 }
+
+test "the largest incomes, losses and credits can all be totalled" {
+  most = Credit { name: "most", per: :adult, amount: 1_000_000, threshold: 0, abatement_rate: 0 }
+  generous = Scheme { bands: [Band { from: 0, rate: 0 }], credits: List.filled(20, most) }
+  richest = Members { people: List.filled(20, Person { age: 30, income: 1_000_000_000 }) }
+  poorest = Members { people: List.filled(20, Person { age: 30, income: -1_000_000_000 }) }
+  expect net_income(generous, richest) == 20_400_000_000
+  expect net_income(Scheme { ..generous, credits: [] }, poorest) == -20_000_000_000
+}

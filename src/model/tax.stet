@@ -45,9 +45,13 @@ spec fn exact_tax(bands: [Band], count: Int, cents: Int) -> Int {
     + cents_in_band(bands, count - 1, cents) * bands[count - 1].rate.units
 }
 
+pub spec fn tax_in_cents(bands: [Band], cents: Int) -> Int {
+  exact_tax(bands, bands.size, cents) / whole_rate
+}
+
 // The tax is rounded down to a cent just once, so splitting a band in two changes nobody's tax.
 pub fn income_tax(bands: Bands, income: Income) -> Dollars {
-  claim result.units == exact_tax(bands, bands.size, income.units) / whole_rate
+  claim result.units == tax_in_cents(bands, income.units)
   claim 0 <= result <= max(income, 0)
 
   var exact = 0
@@ -83,13 +87,14 @@ proof fn extra_tax_is_bounded(bands: Bands, count: Int, lower: Int, higher: Int)
   if count > 0 { extra_tax_is_bounded(bands, count - 1, lower, higher) }
 }
 
+pub spec fn Credit.cents_due(self, recipients: Int, income_in_cents: Int) -> Int {
+  taken_back = max(income_in_cents - @threshold.units, 0) * @abatement_rate.units / whole_rate
+  max(@amount.units * recipients - taken_back, 0)
+}
+
 // What the credit pays for this many recipients together. What it takes back is rounded down.
 pub fn Credit.paid(self, recipients: Headcount, income: HouseholdIncome) -> Dollars {
-  claim result.units == max(
-    @amount.units * recipients
-      - max(income.units - @threshold.units, 0) * @abatement_rate.units / whole_rate,
-    0,
-  )
+  claim result.units == @cents_due(recipients, income.units)
   claim 0 <= result.units <= @amount.units * recipients
 
   full = @amount * recipients
