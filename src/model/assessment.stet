@@ -15,7 +15,8 @@ spec fn credit_cents(credit: Credit, people: [Person]) -> Int {
   }
 }
 
-spec fn net_cents(scheme: Scheme, people: [Person]) -> Int {
+pub spec fn net_cents(scheme: Scheme, people: [Person]) -> Int {
+  opaque
   gross_cents(people)
     - people.sum(person => tax.tax_in_cents(scheme.bands, person.income.units))
     + scheme.credits.sum(credit => credit_cents(credit, people))

@@ -70,13 +70,15 @@ pub fn Members.could_be(self, family_type: FamilyType) -> Bool {
 // The modified OECD scale, in tenths: 1 for the oldest person, 0.5 for each other who's 14 or
 // over, and 0.3 for each other who's younger.
 spec fn oecd_scale(people: [Person]) -> Int {
+  claim result > 0
+
   oldest = if people.any(person => person.age >= 14) { 5 } else { 3 }
   10 + people.sum(person => if person.age >= 14 { 5 } else { 3 }) - oldest
 }
 
-// Whether `adjusted` is `cents` divided by these people's scale, and rounded down.
-spec fn is_adjusted(adjusted: Int, cents: Int, people: [Person]) -> Bool {
-  adjusted * oecd_scale(people) <= cents * 10 < (adjusted + 1) * oecd_scale(people)
+pub spec fn Members.adjusted_cents(self, cents: Int) -> Int {
+  opaque
+  (cents * 10).floor_div(oecd_scale(@people))
 }
 
 fn Members.scale_in_tenths(self) -> Int {
@@ -91,7 +93,7 @@ fn Members.scale_in_tenths(self) -> Int {
 // The income on which one person would live as well as these do on `income`, rounded down.
 pub fn Members.adjusted_for_size(self, income: NetIncome) -> NetIncome {
   claim never panics
-  claim is_adjusted(result.units, income.units, @people)
+  claim result.units == @adjusted_cents(income.units)
 
   // Sharing an income never makes it larger, or turns it into a loss.
   claim if income >= 0 { 0 <= result <= income } else { income <= result < 0 }

@@ -1,7 +1,7 @@
 // What a proposal means for each household.
 import json { Json }
 import sql { Row }
-import ./amounts { Dollars, Weight }
+import ./amounts { NetIncome, Weight }
 import ./assessment
 import ./household { FamilyType, Household, Reference, Region }
 import ./ranking { Standing, Tenth }
@@ -14,9 +14,9 @@ pub data Outcome {
   region: Region,
   family_type: FamilyType,
   tenth: Tenth,
-  adjusted_income: Dollars,
-  baseline_income: Dollars,
-  proposed_income: Dollars,
+  adjusted_income: NetIncome,
+  baseline_income: NetIncome,
+  proposed_income: NetIncome,
 }
 
 pub Outcome is Json
@@ -35,9 +35,65 @@ fn outcome(standing: Standing, tenth: Tenth, proposal: Scheme) -> Outcome {
   }
 }
 
+// All that an outcome says but its tenth, which depends on the other households too.
+spec data Facts {
+  reference: Reference,
+  weight: Weight,
+  region: Region,
+  family_type: FamilyType,
+  adjusted_cents: Int,
+  baseline_cents: Int,
+  proposed_cents: Int,
+}
+
+spec fn Outcome.facts(self) -> Facts {
+  Facts {
+    reference: @reference,
+    weight: @weight,
+    region: @region,
+    family_type: @family_type,
+    adjusted_cents: @adjusted_income.units,
+    baseline_cents: @baseline_income.units,
+    proposed_cents: @proposed_income.units,
+  }
+}
+
+spec fn facts_of(household: Household, baseline: Scheme, proposal: Scheme) -> Facts {
+  baseline_cents = assessment.net_cents(baseline, household.members.people)
+  Facts {
+    reference: household.reference,
+    weight: household.weight,
+    region: household.region,
+    family_type: household.family_type,
+    adjusted_cents: household.members.adjusted_cents(baseline_cents),
+    baseline_cents,
+    proposed_cents: assessment.net_cents(proposal, household.members.people),
+  }
+}
+
 // Returns an outcome for each household, poorest first.
 pub fn compare(households: [Household], baseline: Scheme, proposal: Scheme) -> List<Outcome> {
+  claim never panics
   claim result.size == households.size
+
+  // Each household has one outcome, with its own groups and its own income under each scheme.
+  claim is_permutation(
+    result.map(each => each.facts()),
+    households.map(household => facts_of(household, baseline, proposal)),
+  )
+
+  // They're in order of adjusted income, and then of reference.
+  claim every i in 0..result.size {
+    every j in i..result.size {
+      (result[i].adjusted_income, result[i].reference[..])
+        <= (result[j].adjusted_income, result[j].reference[..])
+    }
+  }
+
+  // In that order, each is in the tenth that holds the middle of its weight.
+  claim every at in 0..result.size {
+    ranking.has_middle_in(result.map(each => each.weight), at, result[at].tenth)
+  }
 
   // No weight is lost or counted twice.
   claim result.sum(each => each.weight.units) == households.sum(each => each.weight.units)
@@ -53,6 +109,14 @@ pub fn compare(households: [Household], baseline: Scheme, proposal: Scheme) -> L
   tenths = ranking.tenths(standings.map(each => each.household.weight))
   found = List.filled_by(standings.size, at => outcome(standings[at], tenths[at], proposal))
   prove found.map(each => each.weight.units) == standings.map(each => each.household.weight.units)
+  prove found.map(each => each.facts()) == standings
+    .map(each => each.household)
+    .map(household => facts_of(household, baseline, proposal))
+  proof permutation_map(
+    standings.map(each => each.household),
+    households,
+    household => facts_of(household, baseline, proposal),
+  )
   found
 }
 

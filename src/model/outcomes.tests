@@ -20,3 +20,13 @@ test "a household stays in its tenth when a proposal lifts it past another" {
 test "a scheme compared with itself changes nothing" (households: List<Household>, scheme: Scheme) {
   expect compare(households, scheme, scheme).all(one => one.proposed_income == one.baseline_income)
 }
+
+test "the order of loading makes no difference" (
+  loaded: List<Household>,
+  baseline: Scheme,
+  proposal: Scheme,
+) {
+  households = List.filled_by(loaded.size, at => Household { ..loaded[at], reference: "{at}" })
+  expect compare(households, baseline, proposal)
+    == compare(households.reversed(), baseline, proposal)
+}
