@@ -327,6 +327,34 @@ test "an analyst drills into any group, whose households keep their national ten
   })
 }
 
+test "drilling by outcome picks the households that the tables count, down to a cent" {
+  with_server(() => {
+    ann = add_user("ann", :analyst)
+    sample = [single("0", 0), single("1", 1), single("2", 2), single("3", 3), single("4", 4)]
+    population = add_population(ann, sample).int_at("id")
+
+    // The first dollar is taxed a cent less, and each later one a cent more.
+    baseline = add_scheme(ann, flat_20).int_at("id")
+    proposal = add_scheme(ann, `[{"from":0,"rate":0.19},{"from":1,"rate":0.21}]`).int_at("id")
+    path = "/comparisons/{post_comparison(ann, population, baseline, proposal).int_at("id")}"
+
+    whole = ann.get("{path}/tables")
+    for (outcome, counted_as, references) in [
+      ("winner", "winners", "1"),
+      ("loser", "losers", "3 4"),
+      ("unchanged", "unchanged", "0 2"),
+    ] {
+      listed = ann.get("{path}/households?outcome={outcome}")
+      expect column(listed, "items", "reference") == references
+      expect listed.int_at("items.size") == whole.int_at("total.sample.{counted_as}")
+
+      group = ann.get("{path}/tables?outcome={outcome}")
+      expect group.json_at("total.households") == whole.json_at("total.{counted_as}")
+      expect group.json_at("total.households") == group.json_at("total.{counted_as}")
+    }
+  })
+}
+
 test "a household's working shows each person's tax and each credit" {
   with_server(() => {
     ann = add_user("ann", :analyst)

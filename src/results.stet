@@ -12,7 +12,7 @@ import ./comparisons
 import ./model/amounts { Dollars, Weighted, WeightedDollars }
 import ./model/assessment
 import ./model/household { FamilyType, Members, Region }
-import ./model/outcomes { Outcome }
+import ./model/outcomes { Outcome, Verdict }
 import ./model/ranking { Tenth }
 import ./model/tallies { Breakdown, Tables, Tally }
 import ./model/tax { Scheme }
@@ -30,8 +30,6 @@ pub fn add_routes(edit router: http.Router<Text>) {
 
 // ## Groups
 
-type Verdict = winner | loser | unchanged
-
 // The households that match every field that's given.
 pub data Group is http.Query {
   tenth: Tenth? = none,
@@ -45,11 +43,16 @@ fn outcomes_in(analyst: Analyst, id: Int, group: Group) -> sql.Rows<Outcomes> {
   if group.tenth is some(tenth) { rows = rows.where("tenth = {tenth}") }
   if group.family_type is some(family_type) { rows = rows.where("family_type = {family_type}") }
   if group.region is some(region) { rows = rows.where("region = {region}") }
-  match group.outcome else return rows {
-    :winner => rows.where("proposed_income > baseline_income")
-    :loser => rows.where("proposed_income < baseline_income")
-    :unchanged => rows.where("proposed_income = baseline_income")
+  verdict = group.outcome else return rows
+  if verdict.least is some(least) {
+    rows = rows.where("proposed_income - baseline_income >= {least}")
   }
+
+  if verdict.most is some(most) {
+    rows = rows.where("proposed_income - baseline_income <= {most}")
+  }
+
+  rows
 }
 
 fn list_households(

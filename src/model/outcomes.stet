@@ -1,7 +1,7 @@
 // What a proposal means for each household.
 import json { Json }
 import sql { Row }
-import ./amounts { NetIncome, Weight }
+import ./amounts { Dollars, NetIncome, Weight }
 import ./assessment
 import ./household { FamilyType, Household, Reference, Region }
 import ./ranking { Standing, Tenth }
@@ -21,6 +21,29 @@ pub data Outcome {
 
 pub Outcome is Json
 pub Outcome is Row
+
+pub fn Outcome.change(self) -> Dollars { @proposed_income - @baseline_income }
+
+// The changes in income that make a household a winner, a loser or neither. The tallies and the
+// SQL that drills into a group both go by this table.
+pub table Verdict | least: Dollars? | most: Dollars? {
+  winner          | 0.01            | none
+  loser           | none            | -0.01
+  unchanged       | 0               | 0
+}
+
+fn Verdict.covers(self, change: Dollars) -> Bool {
+  (@least else change) <= change <= (@most else change)
+}
+
+pub fn Outcome.verdict(self) -> Verdict {
+  claim never panics
+
+  // No other row covers the change, so picking households by one row's limits agrees with this.
+  claim every verdict: Verdict { verdict.covers(@change()) == (verdict == result) }
+
+  Verdict.all.first_where(verdict => verdict.covers(@change())) else never
+}
 
 fn outcome(standing: Standing, tenth: Tenth, proposal: Scheme) -> Outcome {
   Outcome {

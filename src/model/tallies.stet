@@ -28,19 +28,21 @@ fn Tally.add(edit self, outcome: Outcome) {
     @amount(measure) == (old self).amount(measure) + share(outcome, measure)
   }
 
-  change = outcome.proposed_income - outcome.baseline_income
-  edit count = if change > 0 { @winners } else if change < 0 { @losers } else { @unchanged }
+  edit count = match outcome.verdict() {
+    :winner => @winners
+    :loser => @losers
+    :unchanged => @unchanged
+  }
+
   count.sample += 1
   count.households += outcome.weight
-  count.change += WeightedDollars.units(change.units * outcome.weight.units)
+  count.change += WeightedDollars.units(outcome.change().units * outcome.weight.units)
 }
 
 // Whether any group of these can be tallied without overflow. It takes 100 trillion dollars of
 // gains and losses to break that.
 pub fn can_tally(outcomes: [Outcome]) -> Bool {
-  moved = outcomes.sum(outcome => {
-    i128((outcome.proposed_income - outcome.baseline_income).abs().units) * outcome.weight.units
-  })
+  moved = outcomes.sum(outcome => { i128(outcome.change().abs().units) * outcome.weight.units })
 
   moved <= WeightedDollars(100_000_000_000_000).units
 }
