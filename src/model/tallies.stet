@@ -53,6 +53,8 @@ pub type Measure =
   | losers
   | unchanged
   | cost
+  | gains
+  | losses
   | sample_winners
   | sample_losers
   | sample_unchanged
@@ -63,6 +65,8 @@ pub spec fn Tally.amount(self, measure: Measure) -> Int {
     :losers => @losers.households.units
     :unchanged => @unchanged.households.units
     :cost => @winners.change.units + @losers.change.units
+    :gains => @winners.change.units
+    :losses => -@losers.change.units
     :sample_winners => @winners.sample
     :sample_losers => @losers.sample
     :sample_unchanged => @unchanged.sample
@@ -77,6 +81,8 @@ spec fn share(outcome: Outcome, measure: Measure) -> Int {
     :losers => if after < before { outcome.weight.units } else { 0 }
     :unchanged => if after == before { outcome.weight.units } else { 0 }
     :cost => (after - before) * outcome.weight.units
+    :gains => if after > before { (after - before) * outcome.weight.units } else { 0 }
+    :losses => if after < before { (before - after) * outcome.weight.units } else { 0 }
     :sample_winners => if after > before { 1 } else { 0 }
     :sample_losers => if after < before { 1 } else { 0 }
     :sample_unchanged => if after == before { 1 } else { 0 }
@@ -98,8 +104,42 @@ fn total(outcomes: [Outcome]) -> Tally {
 
 pub type Breakdown = tenth | family_type | region
 
+pub spec fn Breakdown.row_count(self) -> Int {
+  match self {
+    :tenth => 10
+    :family_type => FamilyType.all.size
+    :region => Region.all.size
+  }
+}
+
+// Whether a household belongs in the row at this position.
+spec fn Breakdown.has_in_row(self, at: Int, outcome: Outcome) -> Bool {
+  match self {
+    :tenth => outcome.tenth == at + 1
+    :family_type => FamilyType.all.get(at) == outcome.family_type
+    :region => Region.all.get(at) == outcome.region
+  }
+}
+
+spec fn Breakdown.group_of(self, outcome: Outcome) -> [u8] {
+  match self {
+    :tenth => signed_decimal(outcome.tenth)
+    :family_type => outcome.family_type.name
+    :region => outcome.region.name
+  }
+}
+
 // The name of each row, in order.
 pub fn Breakdown.groups(self) -> List<Text> {
+  claim result.size == @row_count()
+
+  // A row is named for the households that belong in it.
+  claim every at, name in result {
+    every outcome: Outcome {
+      if @has_in_row(at, outcome) { name == @group_of(outcome) }
+    }
+  }
+
   match self {
     :tenth => List.filled_by(10, at => "{at + 1}")
     :family_type => FamilyType.all.map(family_type => Text(family_type.name))
@@ -108,6 +148,9 @@ pub fn Breakdown.groups(self) -> List<Text> {
 }
 
 fn Breakdown.row_of(self, outcome: Outcome) -> Size {
+  claim result < @row_count()
+  claim every at in 0..@row_count() { @has_in_row(at, outcome) == (at == result) }
+
   match self {
     :tenth => outcome.tenth - 1
     :family_type => Int(outcome.family_type)
@@ -115,32 +158,25 @@ fn Breakdown.row_of(self, outcome: Outcome) -> Size {
   }
 }
 
-// Returns a row for each of the breakdown's groups, even an empty one.
-fn Breakdown.rows(self, outcomes: [Outcome]) -> List<Tally> {
-  // Each row has just its own group's households.
-  claim every at in 0..result.size {
+// Whether each group has a row, even an empty one, with all of its own households and no others.
+spec fn Breakdown.divides(self, outcomes: [Outcome], rows: [Tally]) -> Bool {
+  rows.size == @row_count() and every at in 0..rows.size {
     every measure: Measure {
-      result[at].amount(measure)
-        == outcomes.sum(outcome => if @row_of(outcome) == at { share(outcome, measure) } else { 0 })
+      rows[at].amount(measure)
+        == outcomes.sum(each => if @has_in_row(at, each) { share(each, measure) } else { 0 })
     }
   }
+}
 
+fn Breakdown.rows(self, outcomes: [Outcome]) -> List<Tally> {
+  claim @divides(outcomes, result)
   claim every measure: Measure {
     result.sum(row => row.amount(measure)) == outcomes.sum(outcome => share(outcome, measure))
   }
 
   var rows = List.filled(@groups().size, Tally {})
   for done, outcome in outcomes {
-    invariant every at in 0..rows.size {
-      every measure: Measure {
-        rows[at].amount(measure) == outcomes[..done].sum(each => if @row_of(each) == at {
-          share(each, measure)
-        } else {
-          0
-        })
-      }
-    }
-
+    invariant @divides(outcomes[..done], rows)
     invariant every measure: Measure {
       rows.sum(row => row.amount(measure)) == outcomes[..done].sum(each => share(each, measure))
     }
@@ -165,6 +201,9 @@ pub type Tables {
 }
   // Every breakdown gives the same total cost, winners, losers and unchanged households.
   claim adds_up(@by_tenth, @total), adds_up(@by_family_type, @total), adds_up(@by_region, @total)
+  claim @by_tenth.size == Breakdown.tenth.row_count()
+  claim @by_family_type.size == Breakdown.family_type.row_count()
+  claim @by_region.size == Breakdown.region.row_count()
 
 pub fn tabulate(outcomes: [Outcome]) -> Tables {
   claim every measure: Measure {
@@ -176,6 +215,11 @@ pub fn tabulate(outcomes: [Outcome]) -> Tables {
       + result.total.amount(:losers)
       + result.total.amount(:unchanged)
     == outcomes.sum(outcome => outcome.weight.units)
+
+  // Each row holds its own group.
+  claim Breakdown.tenth.divides(outcomes, result.by_tenth)
+  claim Breakdown.family_type.divides(outcomes, result.by_family_type)
+  claim Breakdown.region.divides(outcomes, result.by_region)
 
   Tables {
     total: total(outcomes),
