@@ -9,7 +9,7 @@ import server/row
 import server/verbs { Verbs }
 import ./access { Analyst }
 import ./api { Added, Name, Paging }
-import ./model/amounts { Weight, Weighted }
+import ./model/amounts { Weight, Weighted, max_households }
 import ./model/household { FamilyType, Household, Members, People, Reference, Region }
 
 pub fn add_routes(edit router: http.Router<Text>) {
@@ -51,7 +51,8 @@ fn HouseholdRow.household(self) -> Household {
   }
 }
 
-type Sample = List<HouseholdView> where 1 <= it.size <= 50_000, "must be 1 to 50,000 households"
+type Sample = List<HouseholdView>
+  where 1 <= it.size <= max_households, "must be 1 to 50,000 households"
 
 data NewPopulation is Json { name: Name, households: Sample }
 data Population is Json, Row { id: Int, name: Text, sample_households: Int, households: Weighted }

@@ -99,7 +99,12 @@ data TablesView is Json {
 }
 
 fn show_tables(analyst: Analyst, edit tx: Tx, id: Int, group: Group) -> TablesView {
-  tables = tabulate(analyst, edit tx, id, group)
+  tables_view(tabulate(analyst, edit tx, id, group))
+}
+
+fn tables_view(tables: Tables) -> TablesView {
+  claim never panics
+
   TablesView {
     total: row_view("all", tables.total),
     by_tenth: row_views(:tenth, tables.by_tenth),

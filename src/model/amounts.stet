@@ -16,6 +16,9 @@ pub type Rate = Fraction where 0 <= it <= 1
 // A rate of 1, in a Fraction's units.
 pub const whole_rate = 10_000
 
+// The most sample households in a population.
+pub const max_households = 50_000
+
 pub const max_household_size = 20
 
 // A number of people in one household.

@@ -1,10 +1,21 @@
 // Adds up outcomes, for the whole population and for each group in it.
-import ./amounts { Dollars, Weighted, WeightedDollars }
+import ./amounts { Dollars, Weighted, WeightedDollars, max_households }
 import ./household { FamilyType, Region }
 import ./outcomes { Outcome }
 
+// The most that a comparison's weighted gains and losses may come to together.
+const max_moved: WeightedDollars = 100_000_000_000_000
+
+// The largest weight, for each of the most households.
+const max_group_weight: Weighted = 10_000_000 * max_households
+
+// These hold any group of outcomes that passes `can_tally`.
+pub type SampleSize = Int where 0 <= it <= max_households
+pub type GroupWeight = Weighted where 0 <= it <= max_group_weight
+pub type GroupChange = WeightedDollars where -max_moved <= it <= max_moved
+
 // Some sample households, how many they stand for, and their total change in income.
-pub data Count { sample: Size = 0, households: Weighted = 0, change: WeightedDollars = 0 }
+pub data Count { sample: SampleSize = 0, households: GroupWeight = 0, change: GroupChange = 0 }
 
 pub data Tally { winners: Count = Count {}, losers: Count = Count {}, unchanged: Count = Count {} }
 
@@ -19,11 +30,23 @@ pub fn Tally.cost(self) -> WeightedDollars { @winners.change + @losers.change }
 
 // The mean change for a household, to the nearest cent. An empty group has none.
 pub fn Tally.average_change(self) -> Dollars? {
+  claim never panics
+  spec weight = @amount(:winners) + @amount(:losers) + @amount(:unchanged)
+  claim (result is none) == (weight == 0)
+  claim if result is some(mean) {
+    -weight <= 2 * (mean.units * weight - @amount(:cost)) <= weight
+  }
+
   if @households() == 0 { return none }
   Dollars.units(@cost().units.mul_div(1, @households().units, :half_even) else panic("a mean fits"))
 }
 
 fn Tally.add(edit self, outcome: Outcome) {
+  proved require every measure: Measure {
+    fits(@amount(measure) + share(outcome, measure), measure)
+  }
+
+  claim never panics
   claim every measure: Measure {
     @amount(measure) == (old self).amount(measure) + share(outcome, measure)
   }
@@ -39,12 +62,50 @@ fn Tally.add(edit self, outcome: Outcome) {
   count.change += WeightedDollars.units(outcome.change().units * outcome.weight.units)
 }
 
-// Whether any group of these can be tallied without overflow. It takes 100 trillion dollars of
-// gains and losses to break that.
+// Whether any group of these can be tallied without overflow.
 pub fn can_tally(outcomes: [Outcome]) -> Bool {
-  moved = outcomes.sum(outcome => { i128(outcome.change().abs().units) * outcome.weight.units })
+  claim never panics
+  claim result == is_small_enough(outcomes)
 
-  moved <= WeightedDollars(100_000_000_000_000).units
+  outcomes.size <= max_households
+    and outcomes.sum(outcome => i128(outcome.change().abs().units) * outcome.weight.units)
+      <= max_moved.units
+}
+
+spec fn is_small_enough(outcomes: [Outcome]) -> Bool {
+  outcomes.size <= 50_000
+    and outcomes.sum(each => share(each, :gains) + share(each, :losses))
+      <= 100_000_000_000_000 * 10_000
+}
+
+// Whether a Count has room for this much. The cost isn't kept in one.
+spec fn fits(amount: Int, measure: Measure) -> Bool {
+  match measure {
+    :winners | :losers | :unchanged => amount <= max_group_weight.units
+    :cost => true
+    :gains | :losses => amount <= max_moved.units
+    :sample_winners | :sample_losers | :sample_unchanged => amount <= max_households
+  }
+}
+
+// No total overflows on the way, whichever of the first `count` outcomes it has.
+proof fn part_fits(
+  outcomes: [Outcome],
+  count: Int,
+  is_picked: fn(Outcome) -> Bool,
+  measure: Measure,
+) {
+  require is_small_enough(outcomes), 0 <= count <= outcomes.size
+  claim fits(
+    outcomes[..count].sum(each => if is_picked(each) { share(each, measure) } else { 0 }),
+    measure,
+  )
+}
+
+// A group is any of a comparison's outcomes, in any order, which is what a query returns.
+pub proof fn any_group_can_be_tallied(whole: [Outcome], group: [Outcome], rest: [Outcome]) {
+  require is_permutation(group + rest, whole)
+  claim if can_tally(whole) { can_tally(group) }
 }
 
 // The figures that have to add up, each in its own smallest unit.
@@ -90,6 +151,8 @@ spec fn share(outcome: Outcome, measure: Measure) -> Int {
 }
 
 fn total(outcomes: [Outcome]) -> Tally {
+  proved require is_small_enough(outcomes)
+  claim never panics
   claim every measure: Measure {
     result.amount(measure) == outcomes.sum(outcome => share(outcome, measure))
   }
@@ -98,7 +161,20 @@ fn total(outcomes: [Outcome]) -> Tally {
     == outcomes.sum(outcome => outcome.weight.units)
 
   var tally = Tally {}
-  for outcome in outcomes { tally.add(outcome) }
+  for done, outcome in outcomes {
+    invariant every measure: Measure {
+      tally.amount(measure) == outcomes[..done].sum(each => share(each, measure))
+    }
+
+    prove every measure: Measure {
+      fits(tally.amount(measure) + share(outcome, measure), measure)
+    } by {
+      part_fits(outcomes, done + 1, _ => true, measure)
+    }
+
+    tally.add(outcome)
+  }
+
   tally
 }
 
@@ -169,6 +245,8 @@ spec fn Breakdown.divides(self, outcomes: [Outcome], rows: [Tally]) -> Bool {
 }
 
 fn Breakdown.rows(self, outcomes: [Outcome]) -> List<Tally> {
+  proved require is_small_enough(outcomes)
+  claim never panics
   claim @divides(outcomes, result)
   claim every measure: Measure {
     result.sum(row => row.amount(measure)) == outcomes.sum(outcome => share(outcome, measure))
@@ -181,7 +259,14 @@ fn Breakdown.rows(self, outcomes: [Outcome]) -> List<Tally> {
       rows.sum(row => row.amount(measure)) == outcomes[..done].sum(each => share(each, measure))
     }
 
-    rows[@row_of(outcome)].add(outcome)
+    at = @row_of(outcome)
+    prove every measure: Measure {
+      fits(rows[at].amount(measure) + share(outcome, measure), measure)
+    } by {
+      part_fits(outcomes, done + 1, each => @has_in_row(at, each), measure)
+    }
+
+    rows[at].add(outcome)
   }
 
   rows
@@ -206,6 +291,8 @@ pub type Tables {
   claim @by_region.size == Breakdown.region.row_count()
 
 pub fn tabulate(outcomes: [Outcome]) -> Tables {
+  require can_tally(outcomes)
+  claim never panics
   claim every measure: Measure {
     result.total.amount(measure) == outcomes.sum(outcome => share(outcome, measure))
   }

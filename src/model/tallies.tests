@@ -43,3 +43,11 @@ test "gains and losses that could overflow are noticed, even if they cancel out"
   expect not can_tally([most, changed(-0.01, 0.01)])
   expect not can_tally([changed(20_000_000_000, 10_000_000), changed(-20_000_000_000, 10_000_000)])
 }
+
+test "the most households, at the largest weight, can be tallied" {
+  most = List.filled(50_000, changed(-200, 10_000_000))
+  found = tabulate(most).total
+  expect found.households() == 500_000_000_000 and found.cost() == -100_000_000_000_000
+  expect found.average_change() == -200
+  expect not can_tally(most + [changed(0, 0.01)])
+}
