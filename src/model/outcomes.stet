@@ -94,6 +94,13 @@ spec fn facts_of(household: Household, baseline: Scheme, proposal: Scheme) -> Fa
   }
 }
 
+spec fn Facts.cost(self) -> Int { (@proposed_cents - @baseline_cents) * @weight.units }
+
+// What the proposal adds to the households' incomes, each times its weight.
+pub spec fn true_cost(households: [Household], baseline: Scheme, proposal: Scheme) -> Int {
+  households.map(household => facts_of(household, baseline, proposal)).sum(each => each.cost())
+}
+
 // Returns an outcome for each household, poorest first.
 pub fn compare(households: [Household], baseline: Scheme, proposal: Scheme) -> List<Outcome> {
   claim never panics
@@ -118,8 +125,11 @@ pub fn compare(households: [Household], baseline: Scheme, proposal: Scheme) -> L
     ranking.has_middle_in(result.map(each => each.weight), at, result[at].tenth)
   }
 
-  // No weight is lost or counted twice.
+  // No weight or cost is lost or counted twice.
   claim result.sum(each => each.weight.units) == households.sum(each => each.weight.units)
+  claim result.sum(
+    each => (each.proposed_income.units - each.baseline_income.units) * each.weight.units
+  ) == true_cost(households, baseline, proposal)
 
   // Nobody is in a higher tenth than someone who was better off under the baseline.
   claim every a in result {
@@ -139,6 +149,11 @@ pub fn compare(households: [Household], baseline: Scheme, proposal: Scheme) -> L
     standings.map(each => each.household),
     households,
     household => facts_of(household, baseline, proposal),
+  )
+  proof permutation_sum(
+    found.map(each => each.facts()),
+    households.map(household => facts_of(household, baseline, proposal)),
+    each => each.cost(),
   )
   found
 }

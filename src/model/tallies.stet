@@ -1,7 +1,8 @@
 // Adds up outcomes, for the whole population and for each group in it.
 import ./amounts { Dollars, Weighted, WeightedDollars, max_households }
-import ./household { FamilyType, Region }
+import ./household { FamilyType, Household, Region }
 import ./outcomes { Outcome }
+import ./tax { Scheme }
 
 // The most that a comparison's weighted gains and losses may come to together.
 const max_moved: WeightedDollars = 100_000_000_000_000
@@ -314,4 +315,21 @@ pub fn tabulate(outcomes: [Outcome]) -> Tables {
     by_family_type: Breakdown.family_type.rows(outcomes),
     by_region: Breakdown.region.rows(outcomes),
   }
+}
+
+// From the households to the tables, everyone is counted once, and the cost is what the proposal
+// adds to their incomes.
+pub proof fn tables_cover_the_population(
+  households: [Household],
+  baseline: Scheme,
+  proposal: Scheme,
+) {
+  spec compared = outcomes.compare(households, baseline, proposal)
+
+  require can_tally(compared)
+
+  spec all = tabulate(compared).total
+  claim all.amount(:winners) + all.amount(:losers) + all.amount(:unchanged)
+    == households.sum(each => each.weight.units)
+  claim all.amount(:cost) == outcomes.true_cost(households, baseline, proposal)
 }
