@@ -2,7 +2,7 @@
 import json { Json }
 import ./amounts { Weighted, WeightedDollars }
 import ./tallies { Breakdown, Tables, Tally }
-import ./withholding { MinSample, is_well_based }
+import ./withholding { MinSample, Sample, is_well_based }
 
 // A figure is none if it's withheld, and the reason isn't given.
 pub data PublishedRow {
@@ -41,6 +41,7 @@ spec fn are_safe(rows: [PublishedRow], tallies: [Tally], least: Int) -> Bool {
 }
 
 pub fn for_advisers(tables: Tables, least: MinSample) -> PublishedTables {
+  claim never panics
   claim is_safe(result.total, tables.total, least)
   claim are_safe(result.by_tenth, tables.by_tenth, least)
   claim are_safe(result.by_family_type, tables.by_family_type, least)
@@ -50,8 +51,9 @@ pub fn for_advisers(tables: Tables, least: MinSample) -> PublishedTables {
     min_sample: least,
     total: published_row(
       "all",
-      withholding.if_enough(tables.total, :cost, least),
-      withholding.if_enough(tables.total, :counts, least),
+      tables.total,
+      shows_cost: withholding.if_enough(Sample.of(tables.total), :cost, least) is not none,
+      shows_counts: withholding.if_enough(Sample.of(tables.total), :counts, least) is not none,
     ),
     by_tenth: published_rows(:tenth, tables.by_tenth, tables.total, least),
     by_family_type: published_rows(:family_type, tables.by_family_type, tables.total, least),
@@ -65,20 +67,78 @@ fn published_rows(
   total: Tally,
   least: MinSample,
 ) -> List<PublishedRow> {
+  proved require rows.size == breakdown.row_count() and tallies.adds_up(rows, total)
+  claim never panics
   claim are_safe(result, rows, least)
 
   groups = breakdown.groups()
-  costs = withholding.shown_rows(rows, total, :cost, least)
-  counts = withholding.shown_rows(rows, total, :counts, least)
-  List.filled_by(rows.size, at => published_row(groups[at], costs[at], counts[at]))
+  samples = rows.map(row => Sample.of(row))
+  costs = withholding.shown_rows(samples, Sample.of(total), :cost, least)
+  counts = withholding.shown_rows(samples, Sample.of(total), :counts, least)
+  List.filled_by(rows.size, at => {
+    published_row(groups[at], rows[at], costs[at] is not none, counts[at] is not none)
+  })
 }
 
-fn published_row(group: Str, for_cost: Tally?, for_counts: Tally?) -> PublishedRow {
+fn published_row(group: Str, tally: Tally, shows_cost: Bool, shows_counts: Bool) -> PublishedRow {
   PublishedRow {
     group,
-    cost: for_cost.map(tally => tally.cost()),
-    winners: for_counts?.winners.households,
-    losers: for_counts?.losers.households,
-    unchanged: for_counts?.unchanged.households,
+    cost: if shows_cost { tally.cost() } else { none },
+    winners: if shows_counts { tally.winners.households } else { none },
+    losers: if shows_counts { tally.losers.households } else { none },
+    unchanged: if shows_counts { tally.unchanged.households } else { none },
   }
+}
+
+// Whether two groups have as many sample households, and differ only in figures that `row`
+// withholds.
+spec fn look_alike(one: Tally, another: Tally, row: PublishedRow) -> Bool {
+  Sample.of(one) == Sample.of(another)
+    and (row.cost is none or one.amount(:cost) == another.amount(:cost))
+    and (row.winners is none or one.amount(:winners) == another.amount(:winners))
+    and (row.losers is none or one.amount(:losers) == another.amount(:losers))
+    and (row.unchanged is none or one.amount(:unchanged) == another.amount(:unchanged))
+}
+
+spec fn all_look_alike(some_rows: [Tally], others: [Tally], rows: [PublishedRow]) -> Bool {
+  some_rows.size == others.size == rows.size
+    and every at, row in rows { look_alike(some_rows[at], others[at], row) }
+}
+
+// Nothing that's published depends on a withheld figure, not even which rows are withheld.
+pub proof fn withheld_figures_make_no_difference(one: Tables, another: Tables, least: MinSample) {
+  spec shown = for_advisers(one, least)
+
+  require look_alike(one.total, another.total, shown.total)
+  require all_look_alike(one.by_tenth, another.by_tenth, shown.by_tenth)
+  require all_look_alike(one.by_family_type, another.by_family_type, shown.by_family_type)
+  require all_look_alike(one.by_region, another.by_region, shown.by_region)
+
+  claim for_advisers(another, least) == shown
+
+  rows_agree(:tenth, one.by_tenth, one.total, another.by_tenth, another.total, least)
+  rows_agree(
+    :family_type, one.by_family_type, one.total, another.by_family_type, another.total, least,
+  )
+  rows_agree(:region, one.by_region, one.total, another.by_region, another.total, least)
+}
+
+proof fn rows_agree(
+  breakdown: Breakdown,
+  rows: [Tally],
+  total: Tally,
+  others: [Tally],
+  other_total: Tally,
+  least: MinSample,
+) {
+  require tallies.adds_up(rows, total), tallies.adds_up(others, other_total)
+  require rows.size == breakdown.row_count(), Sample.of(total) == Sample.of(other_total)
+
+  spec shown = published_rows(breakdown, rows, total, least)
+
+  require all_look_alike(rows, others, shown)
+
+  claim published_rows(breakdown, others, other_total, least) == shown
+
+  prove identical(rows.map(row => Sample.of(row)), others.map(row => Sample.of(row)))
 }

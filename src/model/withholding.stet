@@ -1,5 +1,6 @@
-// Decides which figures advisers may see.
-import ./tallies { Measure, Tally }
+// Decides which figures advisers may see. It's given only numbers of sample households, so what it
+// decides can't give away a weight or an amount.
+import ./tallies { SampleSize, Tally }
 
 // The fewest sample households that a published figure may be based on.
 pub type MinSample = Int where it >= 1
@@ -7,6 +8,17 @@ pub type MinSample = Int where it >= 1
 // The counts are of winners, losers and unchanged households. They're shown or withheld together,
 // since any two of them and the group's size give the third.
 pub type Figure = cost | counts
+
+// The sample households in a group.
+pub data Sample { winners: SampleSize, losers: SampleSize, unchanged: SampleSize }
+
+pub fn Sample.of(tally: Tally) -> Sample {
+  Sample {
+    winners: tally.winners.sample,
+    losers: tally.losers.sample,
+    unchanged: tally.unchanged.sample,
+  }
+}
 
 // Which of a group's sample households.
 type Basis = everyone | changed | winners | losers | unchanged
@@ -17,13 +29,13 @@ table Figure.rests_on(self, basis: Basis) -> Bool {
   _       | _                                 => false
 }
 
-fn sample_of(tally: Tally, basis: Basis) -> Int {
+fn Sample.count(self, basis: Basis) -> Int {
   match basis {
-    :everyone => tally.sample()
-    :changed => tally.winners.sample + tally.losers.sample
-    :winners => tally.winners.sample
-    :losers => tally.losers.sample
-    :unchanged => tally.unchanged.sample
+    :everyone => @winners + @losers + @unchanged
+    :changed => @winners + @losers
+    :winners => @winners
+    :losers => @losers
+    :unchanged => @unchanged
   }
 }
 
@@ -33,45 +45,65 @@ fn is_too_few(sample: Int, least: MinSample) -> Bool { 0 < sample < least }
 spec fn is_few(sample: Int, least: Int) -> Bool { 0 < sample < least }
 
 // Whether a figure that comes from these sample households would single out a few of them.
-spec fn singles_out(winners: Int, losers: Int, unchanged: Int, figure: Figure, least: Int) -> Bool {
+pub spec fn singles_out(
+  winners: Int,
+  losers: Int,
+  unchanged: Int,
+  figure: Figure,
+  least: Int,
+) -> Bool {
   match figure {
     :cost => is_few(winners + losers, least) or is_few(winners + losers + unchanged, least)
     :counts => is_few(winners, least) or is_few(losers, least) or is_few(unchanged, least)
   }
 }
 
-pub spec fn is_well_based(tally: Tally, figure: Figure, least: Int) -> Bool {
-  (winners, losers, unchanged) = (tally.winners.sample, tally.losers.sample, tally.unchanged.sample)
+spec fn are_enough(winners: Int, losers: Int, unchanged: Int, figure: Figure, least: Int) -> Bool {
   winners + losers + unchanged >= least
     and not singles_out(winners, losers, unchanged, figure, least)
 }
 
-// What a reader gets by subtracting the shown rows from the total.
-spec fn left_over(shown: [Tally?], total: Tally, measure: Measure) -> Int {
-  total.amount(measure)
-    - shown.sum(row => if row is some(tally) { tally.amount(measure) } else { 0 })
+pub spec fn is_well_based(tally: Tally, figure: Figure, least: Int) -> Bool {
+  are_enough(tally.winners.sample, tally.losers.sample, tally.unchanged.sample, figure, least)
 }
 
-// Returns the tally if this figure of it may be shown, taken by itself.
-pub fn if_enough(tally: Tally, figure: Figure, least: MinSample) -> Tally? {
-  claim (result is not none) == is_well_based(tally, figure, least)
-  claim if result is some(shown) { shown == tally }
+spec fn Sample.supports(self, figure: Figure, least: Int) -> Bool {
+  are_enough(@winners, @losers, @unchanged, figure, least)
+}
 
-  if tally.sample() < least { return none }
-  if Basis.all.any(basis => figure.rests_on(basis) and is_too_few(sample_of(tally, basis), least)) {
+spec fn add_up(rows: [Sample], total: Sample) -> Bool {
+  rows.sum(row => row.winners) == total.winners
+    and rows.sum(row => row.losers) == total.losers
+    and rows.sum(row => row.unchanged) == total.unchanged
+}
+
+// What a reader gets by subtracting the shown rows from the total.
+spec fn left_over(shown: [Sample?], total: Sample, basis: Basis) -> Int {
+  total.count(basis) - shown.sum(row => if row is some(sample) { sample.count(basis) } else { 0 })
+}
+
+// Returns the sample if this figure of its group may be shown, taken by itself.
+pub fn if_enough(sample: Sample, figure: Figure, least: MinSample) -> Sample? {
+  claim (result is not none) == sample.supports(figure, least)
+  claim if result is some(shown) { shown == sample }
+
+  if sample.count(:everyone) < least { return none }
+  if Basis.all.any(basis => figure.rests_on(basis) and is_too_few(sample.count(basis), least)) {
     return none
   }
 
-  tally
+  sample
 }
 
-fn shown_sample(row: Tally?, basis: Basis) -> Int { sample_of(row else return 0, basis) }
+fn shown_sample(row: Sample?, basis: Basis) -> Int { row?.count(basis) else 0 }
 
 // The sample households behind what's left when the shown rows are subtracted from the total.
-fn remainder(shown: [Tally?], total: Tally, basis: Basis) -> Int {
-  spec winners = left_over(shown, total, :sample_winners)
-  spec losers = left_over(shown, total, :sample_losers)
-  spec unchanged = left_over(shown, total, :sample_unchanged)
+fn remainder(shown: [Sample?], total: Sample, basis: Basis) -> Int {
+  proved require shown.sum(row => shown_sample(row, basis)) <= total.count(basis)
+  claim never panics
+  spec winners = left_over(shown, total, :winners)
+  spec losers = left_over(shown, total, :losers)
+  spec unchanged = left_over(shown, total, :unchanged)
   claim result == match basis {
     :everyone => winners + losers + unchanged
     :changed => winners + losers
@@ -80,23 +112,30 @@ fn remainder(shown: [Tally?], total: Tally, basis: Basis) -> Int {
     :unchanged => unchanged
   }
 
-  sample_of(total, basis) - shown.sum(row => shown_sample(row, basis))
+  total.count(basis) - shown.sum(row => shown_sample(row, basis))
 }
 
 // Returns each row, or none if this figure of it is withheld. If what's withheld would be too small
 // to hide behind the total, further rows are withheld with it, starting with the smallest.
-pub fn shown_rows(rows: [Tally], total: Tally, figure: Figure, least: MinSample) -> List<Tally?> {
+pub fn shown_rows(
+  rows: [Sample],
+  total: Sample,
+  figure: Figure,
+  least: MinSample,
+) -> List<Sample?> {
+  proved require add_up(rows, total)
+  claim never panics
   claim result.size == rows.size
   claim every at in 0..rows.size {
-    if result[at] is some(shown) { shown == rows[at] and is_well_based(shown, figure, least) }
+    if result[at] is some(shown) { shown == rows[at] and shown.supports(figure, least) }
   }
 
   // If the total is shown, subtracting from it doesn't single out a few households.
-  claim if is_well_based(total, figure, least) {
+  claim if total.supports(figure, least) {
     not singles_out(
-      left_over(result, total, :sample_winners),
-      left_over(result, total, :sample_losers),
-      left_over(result, total, :sample_unchanged),
+      left_over(result, total, :winners),
+      left_over(result, total, :losers),
+      left_over(result, total, :unchanged),
       figure,
       least,
     )
@@ -105,6 +144,14 @@ pub fn shown_rows(rows: [Tally], total: Tally, figure: Figure, least: MinSample)
   var shown = rows.map(row => if_enough(row, figure, least))
   if if_enough(total, figure, least) is none { return shown }
   loop {
+    invariant shown.size == rows.size and every at in 0..rows.size {
+      if shown[at] is some(row) { row == rows[at] and row.supports(figure, least) }
+    }
+
+    invariant every basis: Basis {
+      shown.sum(row => shown_sample(row, basis)) <= total.count(basis)
+    }
+
     exposed = Basis.all.first_where(basis => {
       figure.rests_on(basis) and is_too_few(remainder(shown, total, basis), least)
     }) else return shown
@@ -114,10 +161,16 @@ pub fn shown_rows(rows: [Tally], total: Tally, figure: Figure, least: MinSample)
 }
 
 // The position of the smallest shown row that has any households of this kind.
-fn smallest_cover(shown: [Tally?], basis: Basis) -> Int {
-  positions = List.filled_by(shown.size, at => at)
-  positions
-      .filter(at => shown_sample(shown[at], basis) > 0)
-      .min_by(at => shown_sample(shown[at], :everyone))
+fn smallest_cover(shown: [Sample?], basis: Basis) -> Int {
+  proved require shown.sum(row => shown_sample(row, basis)) > 0
+  claim never panics
+  claim 0 <= result < shown.size and shown_sample(shown[result], basis) > 0
+  claim every row in shown {
+    if shown_sample(row, basis) > 0 {
+      shown_sample(shown[result], :everyone) <= shown_sample(row, :everyone)
+    }
+  }
+
+  shown.find_min_by(row => (shown_sample(row, basis) == 0, shown_sample(row, :everyone)))
     else panic("the total has enough and the remainder doesn't, so a shown row has the rest")
 }

@@ -1,21 +1,19 @@
-import ./tallies { Count }
-
 // The sample winners, losers and unchanged households in a group.
 type Few = Int where 0 <= it <= 25
-type Sample = (Few, Few, Few)
+type Group = (Few, Few, Few)
 
-fn tally_of(samples: [Sample]) -> Tally {
-  Tally {
-    winners: Count { sample: samples.sum(sample => Int(sample.0)) },
-    losers: Count { sample: samples.sum(sample => Int(sample.1)) },
-    unchanged: Count { sample: samples.sum(sample => Int(sample.2)) },
+fn total_of(samples: [Group]) -> Sample {
+  Sample {
+    winners: samples.sum(sample => Int(sample.0)),
+    losers: samples.sum(sample => Int(sample.1)),
+    unchanged: samples.sum(sample => Int(sample.2)),
   }
 }
 
 // Returns a + for each row that's shown, and a - for each that's withheld.
-fn pattern(samples: [Sample], figure: Figure, least: MinSample = 10) -> Text {
-  rows = samples.map(sample => tally_of([sample]))
-  shown_rows(rows, tally_of(samples), figure, least)
+fn pattern(samples: [Group], figure: Figure, least: MinSample = 10) -> Text {
+  rows = samples.map(sample => total_of([sample]))
+  shown_rows(rows, total_of(samples), figure, least)
     .map(row => if row is none { "-" } else { "+" })
     .join("")
 }
@@ -26,7 +24,7 @@ test "ten sample households are enough, and nine aren't" {
 }
 
 test "a few losers withhold a large group's counts, but not its cost" {
-  samples: List<Sample> = [(20, 5, 0), (20, 5, 0), (20, 0, 0)]
+  samples: List<Group> = [(20, 5, 0), (20, 5, 0), (20, 0, 0)]
   expect pattern(samples, :counts) == "--+" and pattern(samples, :cost) == "+++"
 }
 
@@ -41,6 +39,10 @@ test "a lone small group is withheld with the smallest that covers it" {
   expect pattern([(10, 0, 0), (20, 2, 0), (0, 25, 0)], :counts) == "+--"
 }
 
+test "of two equally small covers, the first is withheld" {
+  expect pattern([(2, 0, 0), (15, 0, 0), (15, 0, 0)], each(Figure.all)) == "--+"
+}
+
 test "an empty group is withheld, and needs no cover" {
   expect pattern([(0, 0, 0), (10, 0, 0)], each(Figure.all)) == "-+"
 }
@@ -50,12 +52,12 @@ test "no cover is needed when the total is withheld" {
 }
 
 test "little is withheld besides the rows that are too small" (
-  samples: List<Sample>,
+  samples: List<Group>,
   figure: Figure,
   least: Few,
 ) {
   if least == 0 { return }
-  too_small = samples.count(sample => if_enough(tally_of([sample]), figure, least) is none)
+  too_small = samples.count(sample => if_enough(total_of([sample]), figure, least) is none)
   empty = samples.count(sample => sample == (0, 0, 0))
   covers = pattern(samples, figure, least).count("-") - too_small
   expect covers <= if too_small == empty { 0 } else { 3 }
