@@ -1,8 +1,8 @@
 // The tables that advisers see. They're saved in this form, so a withheld figure isn't in them.
 import json { Json }
 import ./amounts { Weighted, WeightedDollars }
-import ./tallies { Breakdown, Tables, Tally }
-import ./withholding { MinSample, Sample, is_well_based }
+import ./tallies { Breakdown, Measure, Tables, Tally }
+import ./withholding { Figure, MinSample, Sample, is_well_based }
 
 // A figure is none if it's withheld, and the reason isn't given.
 pub data PublishedRow {
@@ -40,12 +40,51 @@ spec fn are_safe(rows: [PublishedRow], tallies: [Tally], least: Int) -> Bool {
   rows.size == tallies.size and every at in 0..rows.size { is_safe(rows[at], tallies[at], least) }
 }
 
+spec fn PublishedRow.shows(self, figure: Figure) -> Bool {
+  match figure {
+    :cost => @cost is not none
+    :counts => @winners is not none or @losers is not none or @unchanged is not none
+  }
+}
+
+// The sum of a measure over the rows that withhold this figure.
+spec fn withheld(rows: [PublishedRow], tallies: [Tally], figure: Figure, measure: Measure) -> Int {
+  range_list(0, min(rows.size, tallies.size))
+    .sum(at => if rows[at].shows(figure) { 0 } else { tallies[at].amount(measure) })
+}
+
+// Subtracting the shown rows from the total gives the withheld rows together. This says that those
+// don't single out a few sample households.
+spec fn hide_each_other(
+  rows: [PublishedRow],
+  tallies: [Tally],
+  figure: Figure,
+  least: Int,
+) -> Bool {
+  not withholding.singles_out(
+    withheld(rows, tallies, figure, :sample_winners),
+    withheld(rows, tallies, figure, :sample_losers),
+    withheld(rows, tallies, figure, :sample_unchanged),
+    figure,
+    least,
+  )
+}
+
 pub fn for_advisers(tables: Tables, least: MinSample) -> PublishedTables {
   claim never panics
   claim is_safe(result.total, tables.total, least)
   claim are_safe(result.by_tenth, tables.by_tenth, least)
   claim are_safe(result.by_family_type, tables.by_family_type, least)
   claim are_safe(result.by_region, tables.by_region, least)
+
+  // Subtracting from a total that's shown gives nothing away.
+  claim every figure: Figure {
+    if result.total.shows(figure) {
+      hide_each_other(result.by_tenth, tables.by_tenth, figure, least)
+        and hide_each_other(result.by_family_type, tables.by_family_type, figure, least)
+        and hide_each_other(result.by_region, tables.by_region, figure, least)
+    }
+  }
 
   PublishedTables {
     min_sample: least,
@@ -70,14 +109,43 @@ fn published_rows(
   proved require rows.size == breakdown.row_count() and tallies.adds_up(rows, total)
   claim never panics
   claim are_safe(result, rows, least)
+  claim every figure: Figure {
+    if is_well_based(total, figure, least) { hide_each_other(result, rows, figure, least) }
+  }
 
   groups = breakdown.groups()
   samples = rows.map(row => Sample.of(row))
   costs = withholding.shown_rows(samples, Sample.of(total), :cost, least)
   counts = withholding.shown_rows(samples, Sample.of(total), :counts, least)
-  List.filled_by(rows.size, at => {
+  found = List.filled_by(rows.size, at => {
     published_row(groups[at], rows[at], costs[at] is not none, counts[at] is not none)
   })
+
+  proof subtracting_leaves_the_withheld(found, rows, total, costs, :cost)
+  proof subtracting_leaves_the_withheld(found, rows, total, counts, :counts)
+  found
+}
+
+proof fn subtracting_leaves_the_withheld(
+  rows: [PublishedRow],
+  groups: [Tally],
+  total: Tally,
+  shown: [Sample?],
+  figure: Figure,
+) {
+  require rows.size == groups.size == shown.size, tallies.adds_up(groups, total)
+  require every at, row in rows {
+    (shown[at] is not none) == row.shows(figure)
+      and if shown[at] is some(sample) { sample == Sample.of(groups[at]) }
+  }
+
+  spec whole = Sample.of(total)
+  claim withholding.left_over(shown, whole, :winners)
+    == withheld(rows, groups, figure, :sample_winners)
+  claim withholding.left_over(shown, whole, :losers)
+    == withheld(rows, groups, figure, :sample_losers)
+  claim withholding.left_over(shown, whole, :unchanged)
+    == withheld(rows, groups, figure, :sample_unchanged)
 }
 
 fn published_row(group: Str, tally: Tally, shows_cost: Bool, shows_counts: Bool) -> PublishedRow {

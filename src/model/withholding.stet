@@ -21,7 +21,7 @@ pub fn Sample.of(tally: Tally) -> Sample {
 }
 
 // Which of a group's sample households.
-type Basis = everyone | changed | winners | losers | unchanged
+pub type Basis = everyone | changed | winners | losers | unchanged
 
 table Figure.rests_on(self, basis: Basis) -> Bool {
   :cost   | :everyone or :changed             => true
@@ -78,7 +78,7 @@ spec fn add_up(rows: [Sample], total: Sample) -> Bool {
 }
 
 // What a reader gets by subtracting the shown rows from the total.
-spec fn left_over(shown: [Sample?], total: Sample, basis: Basis) -> Int {
+pub spec fn left_over(shown: [Sample?], total: Sample, basis: Basis) -> Int {
   total.count(basis) - shown.sum(row => if row is some(sample) { sample.count(basis) } else { 0 })
 }
 
