@@ -70,8 +70,37 @@ spec fn hide_each_other(
   )
 }
 
+// Whether every row that's large enough shows this figure, but for those that are needed as covers.
+spec fn shows_enough(
+  rows: [PublishedRow],
+  tallies: [Tally],
+  total: Tally,
+  figure: Figure,
+  least: Int,
+) -> Bool {
+  covers = withholding.covers_allowed(
+    tallies.map(tally => Sample.of(tally)),
+    Sample.of(total),
+    figure,
+    least,
+  )
+  rows.count(row => row.shows(figure))
+    >= tallies.count(tally => is_well_based(tally, figure, least)) - covers
+}
+
+spec fn are_named_for(rows: [PublishedRow], breakdown: Breakdown) -> Bool {
+  rows.size == breakdown.row_count()
+    and every at, row in rows { breakdown.is_name_of_row(at, row.group) }
+}
+
 pub fn for_advisers(tables: Tables, least: MinSample) -> PublishedTables {
   claim never panics
+  claim terminates
+  claim result.min_sample == least and result.total.group == "all"
+  claim are_named_for(result.by_tenth, :tenth)
+  claim are_named_for(result.by_family_type, :family_type)
+  claim are_named_for(result.by_region, :region)
+
   claim is_safe(result.total, tables.total, least)
   claim are_safe(result.by_tenth, tables.by_tenth, least)
   claim are_safe(result.by_family_type, tables.by_family_type, least)
@@ -84,6 +113,14 @@ pub fn for_advisers(tables: Tables, least: MinSample) -> PublishedTables {
         and hide_each_other(result.by_family_type, tables.by_family_type, figure, least)
         and hide_each_other(result.by_region, tables.by_region, figure, least)
     }
+  }
+
+  // Nothing is withheld without a reason.
+  claim every figure: Figure {
+    result.total.shows(figure) == is_well_based(tables.total, figure, least)
+      and shows_enough(result.by_tenth, tables.by_tenth, tables.total, figure, least)
+      and shows_enough(result.by_family_type, tables.by_family_type, tables.total, figure, least)
+      and shows_enough(result.by_region, tables.by_region, tables.total, figure, least)
   }
 
   PublishedTables {
@@ -108,7 +145,8 @@ fn published_rows(
 ) -> List<PublishedRow> {
   proved require rows.size == breakdown.row_count() and tallies.adds_up(rows, total)
   claim never panics
-  claim are_safe(result, rows, least)
+  claim are_named_for(result, breakdown) and are_safe(result, rows, least)
+  claim every figure: Figure { shows_enough(result, rows, total, figure, least) }
   claim every figure: Figure {
     if is_well_based(total, figure, least) { hide_each_other(result, rows, figure, least) }
   }
@@ -123,6 +161,15 @@ fn published_rows(
 
   proof subtracting_leaves_the_withheld(found, rows, total, costs, :cost)
   proof subtracting_leaves_the_withheld(found, rows, total, counts, :counts)
+  prove found.count(row => row.shows(:cost)) == costs.count(row => row is not none)
+  prove found.count(row => row.shows(:counts)) == counts.count(row => row is not none)
+  prove every figure: Figure {
+    samples.count(row => row.supports(figure, least))
+      == rows.count(row => is_well_based(row, figure, least))
+  }
+
+  prove shows_enough(found, rows, total, :cost, least)
+  prove shows_enough(found, rows, total, :counts, least)
   found
 }
 

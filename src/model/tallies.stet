@@ -198,24 +198,23 @@ spec fn Breakdown.has_in_row(self, at: Int, outcome: Outcome) -> Bool {
   }
 }
 
-spec fn Breakdown.group_of(self, outcome: Outcome) -> [u8] {
-  match self {
-    :tenth => signed_decimal(outcome.tenth)
-    :family_type => outcome.family_type.name
-    :region => outcome.region.name
+// Whether this is what the households in that row call their group.
+pub spec fn Breakdown.is_name_of_row(self, at: Int, name: Str) -> Bool {
+  every outcome: Outcome {
+    if @has_in_row(at, outcome) {
+      match self {
+        :tenth => name == signed_decimal(outcome.tenth)
+        :family_type => name == outcome.family_type.name
+        :region => name == outcome.region.name
+      }
+    }
   }
 }
 
 // The name of each row, in order.
 pub fn Breakdown.groups(self) -> List<Text> {
   claim result.size == @row_count()
-
-  // A row is named for the households that belong in it.
-  claim every at, name in result {
-    every outcome: Outcome {
-      if @has_in_row(at, outcome) { name == @group_of(outcome) }
-    }
-  }
+  claim every at, name in result { @is_name_of_row(at, name) }
 
   match self {
     :tenth => List.filled_by(10, at => "{at + 1}")

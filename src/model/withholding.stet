@@ -58,6 +58,24 @@ pub spec fn singles_out(
   }
 }
 
+// In how many ways it would. One more withheld row is enough to hide each.
+pub spec fn exposures(
+  winners: Int,
+  losers: Int,
+  unchanged: Int,
+  figure: Figure,
+  least: Int,
+) -> Int {
+  match figure {
+    :cost => one_if_few(winners + losers, least) + one_if_few(winners + losers + unchanged, least)
+    :counts => one_if_few(winners, least) + one_if_few(losers, least) + one_if_few(unchanged, least)
+  }
+}
+
+spec fn one_if_few(sample: Int, least: Int) -> Int {
+  if is_few(sample, least) { 1 } else { 0 }
+}
+
 spec fn are_enough(winners: Int, losers: Int, unchanged: Int, figure: Figure, least: Int) -> Bool {
   winners + losers + unchanged >= least
     and not singles_out(winners, losers, unchanged, figure, least)
@@ -67,7 +85,7 @@ pub spec fn is_well_based(tally: Tally, figure: Figure, least: Int) -> Bool {
   are_enough(tally.winners.sample, tally.losers.sample, tally.unchanged.sample, figure, least)
 }
 
-spec fn Sample.supports(self, figure: Figure, least: Int) -> Bool {
+pub spec fn Sample.supports(self, figure: Figure, least: Int) -> Bool {
   are_enough(@winners, @losers, @unchanged, figure, least)
 }
 
@@ -80,6 +98,28 @@ spec fn add_up(rows: [Sample], total: Sample) -> Bool {
 // What a reader gets by subtracting the shown rows from the total.
 pub spec fn left_over(shown: [Sample?], total: Sample, basis: Basis) -> Int {
   total.count(basis) - shown.sum(row => if row is some(sample) { sample.count(basis) } else { 0 })
+}
+
+spec fn exposures_left(shown: [Sample?], total: Sample, figure: Figure, least: Int) -> Int {
+  exposures(
+    left_over(shown, total, :winners),
+    left_over(shown, total, :losers),
+    left_over(shown, total, :unchanged),
+    figure,
+    least,
+  )
+}
+
+// How many rows that are large enough may be withheld, to cover those that aren't.
+pub spec fn covers_allowed(rows: [Sample], total: Sample, figure: Figure, least: Int) -> Int {
+  if not total.supports(figure, least) { return 0 }
+  exposures(
+    rows.sum(row => if row.supports(figure, least) { 0 } else { row.winners }),
+    rows.sum(row => if row.supports(figure, least) { 0 } else { row.losers }),
+    rows.sum(row => if row.supports(figure, least) { 0 } else { row.unchanged }),
+    figure,
+    least,
+  )
 }
 
 // Returns the sample if this figure of its group may be shown, taken by itself.
@@ -125,6 +165,7 @@ pub fn shown_rows(
 ) -> List<Sample?> {
   proved require add_up(rows, total)
   claim never panics
+  claim terminates
   claim result.size == rows.size
   claim every at in 0..rows.size {
     if result[at] is some(shown) { shown == rows[at] and shown.supports(figure, least) }
@@ -141,8 +182,20 @@ pub fn shown_rows(
     )
   }
 
+  // Every row that's large enough is shown, but for the covers.
+  spec fewest =
+    rows.count(row => row.supports(figure, least)) - covers_allowed(rows, total, figure, least)
+  claim result.count(row => row is not none) >= fewest
+
   var shown = rows.map(row => if_enough(row, figure, least))
   if if_enough(total, figure, least) is none { return shown }
+  prove shown.count(row => row is not none) == rows.count(row => row.supports(figure, least))
+  prove left_over(shown, total, :winners)
+    == rows.sum(row => if row.supports(figure, least) { 0 } else { row.winners })
+  prove left_over(shown, total, :losers)
+    == rows.sum(row => if row.supports(figure, least) { 0 } else { row.losers })
+  prove left_over(shown, total, :unchanged)
+    == rows.sum(row => if row.supports(figure, least) { 0 } else { row.unchanged })
   loop {
     invariant shown.size == rows.size and every at in 0..rows.size {
       if shown[at] is some(row) { row == rows[at] and row.supports(figure, least) }
@@ -152,12 +205,39 @@ pub fn shown_rows(
       shown.sum(row => shown_sample(row, basis)) <= total.count(basis)
     }
 
+    invariant shown.count(row => row is not none) - exposures_left(shown, total, figure, least)
+      >= fewest
+    decreases shown.count(row => row is not none)
+
     exposed = Basis.all.first_where(basis => {
       figure.rests_on(basis) and is_too_few(remainder(shown, total, basis), least)
     }) else return shown
 
-    shown[smallest_cover(shown, exposed)] = none
+    at = smallest_cover(shown, exposed)
+    proof cover_ends_an_exposure(shown, at, total, figure, exposed, least)
+    shown[at] = none
   }
+}
+
+// A row that's shown has either none or enough of each kind, so withholding it exposes nothing new.
+proof fn cover_ends_an_exposure(
+  shown: [Sample?],
+  at: Int,
+  total: Sample,
+  figure: Figure,
+  exposed: Basis,
+  least: MinSample,
+) {
+  require 0 <= at < shown.size
+    and shown[at] is some(cover)
+    and cover.supports(figure, least)
+    and cover.count(exposed) > 0
+  require figure.rests_on(exposed) and is_few(left_over(shown, total, exposed), least)
+  require left_over(shown, total, :winners) >= 0,
+    left_over(shown, total, :losers) >= 0,
+    left_over(shown, total, :unchanged) >= 0
+  claim exposures_left(shown.with_item_at(at, none), total, figure, least)
+    < exposures_left(shown, total, figure, least)
 }
 
 // The position of the smallest shown row that has any households of this kind.
