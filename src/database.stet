@@ -81,5 +81,7 @@ pub Migrations is db.Schema {
         """,
     ),
     db_rules.on_update("publication_is_final", "publication", "false"),
+    db_rules.on_update("population_is_final", "population", "false"),
+    db_rules.on_update("comparison_is_final", "comparison", "false"),
   ]
 }

@@ -496,12 +496,22 @@ test "advisers reach nothing but published tables" {
   access_test.run(with_server, set_up_team, [:shared("/*")], read_rows: test_db.rows)
 }
 
-test "the database refuses to change a scheme, a household, an outcome or a publication" {
+test "the database refuses to change anything that an analyst has added" {
   with_server(() => {
     ann = add_user("ann", :analyst)
     _ = publish(ann, compare(ann, four_households()))
     with db.Pool = db.new_pool(), db.Db = test_db.of_scene() {
       expect db.execute("update scheme set name = 'other'") fails error.Error { status: 500, .. }
+      expect db.execute("update population set name = 'other'") fails error.Error {
+        status: 500,
+        ..,
+      }
+
+      expect db.execute("update comparison set proposal_id = 1") fails error.Error {
+        status: 500,
+        ..,
+      }
+
       expect db.execute("update household set weight = 1") fails error.Error { status: 500, .. }
       expect db.execute("update outcome set tenth = 1") fails error.Error { status: 500, .. }
       expect db.execute("update publication set title = 'other'") fails error.Error {
