@@ -83,5 +83,73 @@ pub Migrations is db.Schema {
     db_rules.on_update("publication_is_final", "publication", "false"),
     db_rules.on_update("population_is_final", "population", "false"),
     db_rules.on_update("comparison_is_final", "comparison", "false"),
+
+    // The rules below are plain triggers, which check a whole population at a time. As db_rules
+    // they doubled the time of a large write, and comparisons made at once kept conflicting.
+    //
+    // A trigger passes this function a query, and the write is refused if that finds a row. In a
+    // row's trigger, $1 is its id. A table scan would conflict with other writers, so it uses none.
+    db.step(
+      "create_refuse_if_any",
+      """
+        create function refuse_if_any() returns trigger
+        language plpgsql set enable_seqscan = off set jit = off as $$
+        declare is_broken boolean;
+        begin
+          execute 'select exists (' || tg_argv[0] || ')' into is_broken
+            using (to_jsonb(new) ->> 'id')::bigint;
+          if is_broken then raise exception 'this write breaks the rule %', tg_name; end if;
+          return null;
+        end $$
+        """,
+    ),
+
+    // A population's totals are checked as it's committed, and no household comes or goes later.
+    // Its xmin is the transaction that added it, so don't add one inside a savepoint.
+    db.step(
+      "population_adds_up",
+      """
+        create constraint trigger population_adds_up after insert on population
+          initially deferred for each row execute function refuse_if_any($$
+            select from population,
+              (select count(*), sum(weight) from household where population_id = $1) as found
+            where id = $1 and (sample_households, households) is distinct from (count, sum)
+          $$);
+        create trigger households_come_with_it after insert on household
+          referencing new table as added execute function refuse_if_any($$
+            select from population
+            where id in (select population_id from added) and xmin <> pg_current_xact_id()::xid
+          $$);
+        create trigger households_go_with_it after delete on household
+          referencing old table as deleted execute function refuse_if_any($$
+            select from population where id in (select population_id from deleted)
+          $$)
+        """,
+    ),
+
+    // In the same way, a comparison's outcomes match its population's households, one for one.
+    db.step(
+      "comparison_has_each_household",
+      """
+        create constraint trigger comparison_has_each_household after insert on comparison
+          initially deferred for each row execute function refuse_if_any($$
+            select from (select * from outcome where comparison_id = $1) as outcome
+            full join (
+              select * from household
+              where population_id = (select population_id from comparison where id = $1)
+            ) as household using (reference, weight, region, family_type)
+            where outcome.reference is null or household.reference is null
+          $$);
+        create trigger outcomes_come_with_it after insert on outcome
+          referencing new table as added execute function refuse_if_any($$
+            select from comparison
+            where id in (select comparison_id from added) and xmin <> pg_current_xact_id()::xid
+          $$);
+        create trigger outcomes_go_with_it after delete on outcome
+          referencing old table as deleted execute function refuse_if_any($$
+            select from comparison where id in (select comparison_id from deleted)
+          $$)
+        """,
+    ),
   ]
 }

@@ -2,6 +2,7 @@
 import error
 import json
 import keys { FakeKeys }
+import sql
 import tasks
 import server/access_test { Customer }
 import server/db { Schema }
@@ -519,6 +520,77 @@ test "the database refuses to change anything that an analyst has added" {
         ..,
       }
     }
+  })
+}
+
+// Sends these straight to the database, as one transaction. Returns 200 if it commits.
+fn status_of(statements: [sql.Statement]) -> Int {
+  with db.Pool = db.new_pool(), db.Db = test_db.of_scene() {
+    db.transaction(tx => for statement in statements { _ = tx.execute(statement) }) catch e {
+      return e.status
+    }
+  }
+
+  200
+}
+
+// Saves a copy of the first population's households, under these totals.
+fn copy_population(sample: Int, weight: Int) -> Int {
+  status_of([
+    "insert into population values (9, 'Copy', {sample}, {weight}::bigint)",
+    """
+      insert into household select 9, reference, weight, region, family_type, members
+      from household where population_id = 1
+      """,
+  ])
+}
+
+test "the database keeps a population's totals equal to its households" {
+  with_server(() => {
+    _ = add_population(add_user("ann", :analyst), four_households())
+    expect copy_population(5, 1000) == 500 and copy_population(4, 1001) == 500
+    expect status_of(["insert into population values (9, 'Empty', 0, 0)"]) == 500
+    expect status_of(["delete from household where reference = 'rich'"]) == 500
+    expect status_of(["insert into household values (1, 'late', 1, 'otago', 'other', '[]')"]) == 500
+    expect copy_population(4, 1000) == 200
+  })
+}
+
+// Saves a copy of the first comparison, with this outcome in place of the rich household's.
+fn copy_comparison(reference: Str, weight: Str, region: Str, family_type: Str) -> Int {
+  status_of([
+    "insert into comparison values (9, 1, 1, 2)",
+    """
+      insert into outcome select 9, reference, weight, region, family_type, tenth, 0, 0, 0
+      from outcome where comparison_id = 1 and reference <> 'rich'
+      """,
+    """
+      insert into outcome
+      select 9, {reference}, {weight}::text::numeric, {region}, {family_type}, 10, 0, 0, 0
+      where {reference} <> ''
+      """,
+  ])
+}
+
+test "the database keeps one outcome for each of a comparison's households" {
+  with_server(() => {
+    _ = compare(add_user("ann", :analyst), four_households())
+    for (reference, weight, region, family_type) in [
+      ("", "100.25", "auckland", "single"),
+      ("stranger", "100.25", "auckland", "single"),
+      ("rich", "100.26", "auckland", "single"),
+      ("rich", "100.25", "otago", "single"),
+      ("rich", "100.25", "auckland", "other"),
+    ] {
+      expect copy_comparison(reference, weight, region, family_type) == 500
+    }
+
+    spare: sql.Statement =
+      "insert into outcome values (1, 'spare', 1, 'otago', 'other', 1, 0, 0, 0)"
+    expect status_of([spare]) == 500
+    expect status_of(["insert into comparison values (9, 1, 1, 2)"]) == 500
+    expect status_of(["delete from outcome where reference = 'rich'"]) == 500
+    expect copy_comparison("rich", "100.25", "auckland", "single") == 200
   })
 }
 
