@@ -8,6 +8,7 @@ import server/access_test { Customer }
 import server/db { Schema }
 import server/scenarios { Reply, TestClient, anonymous, as_user, kill, start }
 import server/test_db
+import server/two_worlds
 
 with scenarios
 
@@ -458,6 +459,55 @@ test "a comparison is published once, and stays until that's withdrawn" {
     path = "/publications/{vic.get("/publications").int_at("items.0.id")}"
     expect ann.delete(path).status() == 204 and vic.get(path).status() == 404
     expect ann.delete("/comparisons/{comparison}").status() == 204
+  })
+}
+
+// ## What advisers can't work out
+
+// A low minimum keeps the populations small, since these tests try every word that's in them.
+fn with_minimum_of_two(scene: fn()) {
+  test_db.run(main, database.Migrations.steps, settings: ["MIN_SAMPLE=2"], scene)
+}
+
+// Otago's one household is withheld, and Nelson's two cover it. The totals are the same whatever is
+// shifted from one to the other.
+fn shifted_by(dollars: Int) -> List<Text> {
+  [
+    single("a", 110_000 + dollars, "otago"),
+    single("b", 110_000 - dollars, "nelson"),
+    single("c", 110_000, "nelson"),
+  ]
+}
+
+test "nothing that an adviser is sent depends on a withheld cost" {
+  set_time_limit(5m)
+  two_worlds.run(with_minimum_of_two, worlds => {
+    (ann, vic) = (add_user("ann", :analyst), add_user("vic", :adviser))
+    population = worlds.secretly_either(
+      owner: ann,
+      outsiders: [vic],
+      () => add_population(ann, shifted_by(0)),
+      () => add_population(ann, shifted_by(1_000)),
+    )
+
+    baseline = add_scheme(ann, flat_20).int_at("id")
+    proposal = add_scheme(ann, top_rate_30).int_at("id")
+    comparison = post_comparison(ann, population.int_at("id"), baseline, proposal).int_at("id")
+    shown = vic.get("/publications/{publish(ann, comparison).int_at("id")}")
+    expect shown.json_at("tables.total.cost") == "-300000.0000"
+    _ = vic.delete("/schemes/{proposal}")
+  })
+}
+
+test "an adviser can't tell that a comparison has been made, while nothing later is published" {
+  set_time_limit(5m)
+  two_worlds.run(with_server, worlds => {
+    (ann, vic) = (add_user("ann", :analyst), add_user("vic", :adviser))
+    _ = worlds.secretly(owner: ann, outsiders: [vic], () => {
+      ann.get("/comparisons/{compare(ann, [single("a", 110_000)])}")
+    })
+
+    _ = vic.delete("/schemes/1")
   })
 }
 
