@@ -15,12 +15,13 @@ pub data PublishedRow {
 
 pub PublishedRow is Json { writes_null = true }
 
-pub data PublishedTables {
-  min_sample: MinSample,
-  total: PublishedRow,
-  by_tenth: List<PublishedRow>,
-  by_family_type: List<PublishedRow>,
-  by_region: List<PublishedRow>,
+// Other modules can't make or change these, except by reading saved ones.
+pub type PublishedTables {
+  pub readonly min_sample: MinSample,
+  pub readonly total: PublishedRow,
+  pub readonly by_tenth: List<PublishedRow>,
+  pub readonly by_family_type: List<PublishedRow>,
+  pub readonly by_region: List<PublishedRow>,
 }
 
 pub PublishedTables is Json { is_saved = true }
