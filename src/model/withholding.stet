@@ -20,8 +20,9 @@ pub fn Sample.of(tally: Tally) -> Sample {
   }
 }
 
-// Which of a group's sample households.
-pub type Basis = everyone | changed | winners | losers | unchanged
+// Which of a group's sample households. They're covered in this order, since a row that covers the
+// changed households covers everyone too.
+pub type Basis = changed | everyone | winners | losers | unchanged
 
 table Figure.rests_on(self, basis: Basis) -> Bool {
   :cost   | :everyone or :changed             => true
@@ -67,7 +68,7 @@ pub spec fn exposures(
   least: Int,
 ) -> Int {
   match figure {
-    :cost => one_if_few(winners + losers, least) + one_if_few(winners + losers + unchanged, least)
+    :cost => if singles_out(winners, losers, unchanged, :cost, least) { 1 } else { 0 }
     :counts => one_if_few(winners, least) + one_if_few(losers, least) + one_if_few(unchanged, least)
   }
 }
@@ -233,6 +234,7 @@ proof fn cover_ends_an_exposure(
     and cover.supports(figure, least)
     and cover.count(exposed) > 0
   require figure.rests_on(exposed) and is_few(left_over(shown, total, exposed), least)
+  require if exposed == :everyone { not is_few(left_over(shown, total, :changed), least) }
   require left_over(shown, total, :winners) >= 0,
     left_over(shown, total, :losers) >= 0,
     left_over(shown, total, :unchanged) >= 0

@@ -39,6 +39,10 @@ test "a lone small group is withheld with the smallest that covers it" {
   expect pattern([(10, 0, 0), (20, 2, 0), (0, 25, 0)], :counts) == "+--"
 }
 
+test "a cost isn't covered by a row in which nobody's income changes" {
+  expect pattern([(3, 0, 0), (0, 0, 10), (15, 0, 0)], :cost) == "-+-"
+}
+
 test "of two equally small covers, the first is withheld" {
   expect pattern([(2, 0, 0), (15, 0, 0), (15, 0, 0)], each(Figure.all)) == "--+"
 }
