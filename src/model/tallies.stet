@@ -1,4 +1,6 @@
 // Adds up outcomes, for the whole population and for each group in it.
+part proofs/tallies
+
 import ./amounts { Dollars, Weighted, WeightedDollars, max_households }
 import ./household { FamilyType, Household, Region }
 import ./outcomes { Outcome }
@@ -87,26 +89,6 @@ spec fn fits(amount: Int, measure: Measure) -> Bool {
     :gains | :losses => amount <= max_moved.units
     :sample_winners | :sample_losers | :sample_unchanged => amount <= max_households
   }
-}
-
-// No total overflows on the way, whichever of the first `count` outcomes it has.
-proof fn part_fits(
-  outcomes: [Outcome],
-  count: Int,
-  is_picked: fn(Outcome) -> Bool,
-  measure: Measure,
-) {
-  require is_small_enough(outcomes), 0 <= count <= outcomes.size
-  claim fits(
-    outcomes[..count].sum(each => if is_picked(each) { share(each, measure) } else { 0 }),
-    measure,
-  )
-}
-
-// A group is any of a comparison's outcomes, in any order, which is what a query returns.
-pub proof fn any_group_can_be_tallied(whole: [Outcome], group: [Outcome], rest: [Outcome]) {
-  require is_permutation(group + rest, whole)
-  claim if can_tally(whole) { can_tally(group) }
 }
 
 // The figures that have to add up, each in its own smallest unit.
@@ -314,21 +296,4 @@ pub fn tabulate(outcomes: [Outcome]) -> Tables {
     by_family_type: Breakdown.family_type.rows(outcomes),
     by_region: Breakdown.region.rows(outcomes),
   }
-}
-
-// From the households to the tables, everyone is counted once, and the cost is what the proposal
-// adds to their incomes.
-pub proof fn tables_cover_the_population(
-  households: [Household],
-  baseline: Scheme,
-  proposal: Scheme,
-) {
-  spec compared = outcomes.compare(households, baseline, proposal)
-
-  require can_tally(compared)
-
-  spec all = tabulate(compared).total
-  claim all.amount(:winners) + all.amount(:losers) + all.amount(:unchanged)
-    == households.sum(each => each.weight.units)
-  claim all.amount(:cost) == outcomes.true_cost(households, baseline, proposal)
 }

@@ -1,0 +1,24 @@
+// A lemma for the loop that chooses covers.
+part of withholding
+
+// A row that's shown has either none or enough of each kind, so withholding it exposes nothing new.
+proof fn cover_ends_an_exposure(
+  shown: [Sample?],
+  at: Int,
+  total: Sample,
+  figure: Figure,
+  exposed: Basis,
+  least: MinSample,
+) {
+  require 0 <= at < shown.size
+    and shown[at] is some(cover)
+    and cover.supports(figure, least)
+    and cover.count(exposed) > 0
+  require figure.rests_on(exposed) and is_few(left_over(shown, total, exposed), least)
+  require if exposed == :everyone { not is_few(left_over(shown, total, :changed), least) }
+  require left_over(shown, total, :winners) >= 0,
+    left_over(shown, total, :losers) >= 0,
+    left_over(shown, total, :unchanged) >= 0
+  claim exposures_left(shown.with_item_at(at, none), total, figure, least)
+    < exposures_left(shown, total, figure, least)
+}
