@@ -12,6 +12,8 @@ SPEC.md is a brief, so these were decided without the owner.
   gives nothing away. Nothing stops an adviser from comparing two breakdowns, or two publications of
   nearly the same proposal. The households are invented, so this was judged acceptable. It wouldn't be
   for real ones.
+- **May advisers know how much goes unpublished?** A publication shows its `comparison_id`, and ids
+  count up. So an adviser can tell how many comparisons came before it, though nothing about them.
 - **Which income ranks a household?** Its income after the baseline's tax and credits, divided by the
   modified OECD scale. Each tenth holds a tenth of the weighted households, and not of the people.
 - **Can a credit exceed the tax owed?** Yes, and the rest is paid out. Each credit shrinks by itself,
@@ -22,7 +24,8 @@ SPEC.md is a brief, so these were decided without the owner.
 2. A credit never grows as income rises, and never turns into a charge.
 3. A household keeps its baseline income tenth under every proposal, and is never in a higher tenth
    than a richer one.
-4. Weighted winners, losers and unchanged households add up exactly to the population.
+4. Weighted winners, losers and unchanged households add up exactly to the population. Its saved totals
+   are those of its households, and a comparison has one outcome for each of them.
 5. Every breakdown gives the same total cost.
 6. An adviser never sees a cell that's based on too few sample households, and can't get one by
    subtracting a table's other rows from its total.
@@ -42,7 +45,8 @@ SPEC.md is a brief, so these were decided without the owner.
 - A row's winners, losers and unchanged are withheld together, and its cost separately. A group with no
   sample households is withheld too.
 - If subtracting from a total would expose a few households, the smallest row that covers them is also
-  withheld. A reader can still tell that a withheld figure is zero when the remainder is.
+  withheld. Winners, losers and unchanged households may each need such a row. A reader can still tell
+  that a withheld figure is zero when the remainder is.
 - The limits are 50,000 households and 64 MiB for a population, 20 people in a household, 50 bands and
   20 credits in a scheme, $1 billion for an income or a threshold, $1 million for a credit, and 10
   million for a weight.

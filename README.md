@@ -77,26 +77,61 @@ To drill into a group, give a comparison's `tables` or `households` any of `tent
   New Zealand's sixteen, written as `auckland`, `hawkes_bay` or `manawatu_whanganui`.
 
 ## What's proved and what's tested
-These are proved of the functions in src/model, for every input on which they return:
+### Proved
+These hold for every input to the functions in src/model.
+
+Tax and credits:
 - A person's tax is each band's rate on the income in that band. It's never negative or more than the
   income, and before credits, earning more never lowers the tax or leaves less.
-- A credit pays what its formula says, is never negative or over its full amount, and never grows as
-  income rises.
-- Given the same households and baseline, every proposal puts each household in the same tenth. None
-  is in a higher tenth than one with a higher adjusted income.
-- Weighted winners, losers and unchanged households add up exactly to the households' weights, and
-  every breakdown adds up to the same cost, winners, losers and unchanged as the total.
-- Each figure in the advisers' tables is the true one, for a group with enough sample households, and
-  comes from either none or enough of them.
-- The rows that are chosen for withholding never leave just a few sample households behind the
-  difference between a shown total and its shown rows.
+- Each credit pays what its formula says, on the income that it's meant to look at. It's never negative
+  or over its full amount, and never grows when anyone in the household earns more.
+- A household's net income, and that income adjusted for its size, are as "The model" says.
 
-These are only tested:
-- Totalling a household, which income each credit looks at, the adjustment for size, that the order of
-  loading makes no difference, and which name each row gets.
-- That the advisers' tables withhold the chosen rows, and that little else is withheld.
-- Everything in HTTP and SQL: roles, drilling down, the replies' fields, retries, crashes and races.
+Comparing:
+- Each household has one outcome, with its own weight, region and family type, and its own income
+  under each scheme.
+- Outcomes are in order of adjusted income and reference, and each is in the tenth that holds the middle
+  of its weight. So none is in a higher tenth than a richer one, and no proposal changes its tenth.
+
+The tables, for a comparison that's within the limit of $100 trillion:
+- Weighted winners, losers and unchanged households add up exactly to the households' weights, and the
+  cost is the weighted change in their incomes.
+- Each row has its own group's name, and all of that group's households and no others. Every breakdown
+  adds up to the total's cost, gains, losses, winners, losers and unchanged.
+- An average change is within half a cent of the true one.
+
+The advisers' tables:
+- Each figure is the true one, for a group with enough sample households, and comes from either none or
+  enough of them.
+- Subtracting one breakdown's shown rows from a shown total never leaves a figure that comes from just
+  a few sample households. Nothing is proved of comparing two breakdowns or two publications.
+- The total is shown whenever it's large enough. So is each row, except that one more may be withheld
+  to cover a cost, and one for each of the three counts that needs covering.
+- Changing only withheld figures changes nothing that's published. Which rows are withheld does depend
+  on their numbers of sample households.
+
+Comparing never overflows or panics. Nor does tabulating any group of a comparison that's within the
+limit, or making the analysts' or the advisers' tables from that.
+
+The proofs stop at those functions. They don't show that a route gives them the right rows, or saves and
+sends what they return.
+
+### Checked at run time
+- A comparison is checked against the limit as it's made, and so is a group each time it's tabulated.
+- The database refuses any update to a scheme, a population, a household, a comparison, an outcome or a
+  publication.
+- As a population is committed, the database checks its totals against its households. As a comparison
+  is, it checks that each household has one outcome, with the same weight, region and family type.
+  Neither can gain or lose a row afterward. It doesn't check an outcome's incomes or tenth, or go back
+  over rows that were saved before these rules were added.
+
+### Only tested
+- That the order of loading makes no difference, that a family type fits the ages, and that a covering
+  row is the smallest.
+- That drilling by `outcome` picks the households that the tables count. Both take the limits of a
+  winner and a loser from one table in src/model/outcomes.stet.
+- That no reply to an adviser depends on a withheld cost, or on a comparison that's newer than the last
+  published one. Each test runs the server with and without the secret, and compares the replies.
+- Everything else in HTTP and SQL: roles, drilling down, the replies' fields, retries, crashes and
+  races, and that the database's rules refuse bad writes and accept good ones.
 - The whole service, against a separate model on 50,000 households (test/full-size.py).
-
-The database refuses any update to a scheme, a household, an outcome or a publication. Each comparison
-is checked, as it's made, to be small enough to add up without overflow.
