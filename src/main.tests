@@ -6,7 +6,7 @@ import sql
 import tasks
 import server/access_test { Customer }
 import server/db { Schema }
-import server/scenarios { Reply, TestClient, anonymous, as_user, kill, start }
+import server/scenarios { Reply, TestClient, anonymous, as_user, kill, start, wait }
 import server/test_db
 import server/two_worlds
 
@@ -55,6 +55,21 @@ test "a token ends when it's replaced or revoked" {
     expect first.get("/accounts").status() == 401 and second.get("/accounts").status() == 200
     expect admin().delete("/accounts/2/token").status() == 204
     expect second.get("/accounts").status() == 401
+  })
+}
+
+test "an admin who's revoked can't get a new token from a request that they had begun" {
+  with_server(() => {
+    al = add_user("al", :admin).with_slow_body(1s)
+    (revoked, late) = tasks.all(
+      () => {
+        wait(100ms)
+        admin().delete("/accounts/2/token")
+      },
+      () => al.post("/accounts/2/token", `{}`),
+    )
+
+    expect revoked.status() == 204 and late.status() == 401
   })
 }
 
