@@ -12,3 +12,7 @@ limits src/main.stet
   // Every route but these needs an analyst or an admin, and no route is public.
   only src/publications may use http.SignedIn.admit
   nobody may use http.Anyone.admit
+
+  // The library's callers trust a sign-in that may be seconds old, so no route takes one.
+  nobody may use http.SignedIn.admit, http.Staff.admit, http.MaybeStaff.admit
+  nobody may use http.IfSignedIn.admit, verbs.HasRole.admit

@@ -58,18 +58,45 @@ test "a token ends when it's replaced or revoked" {
   })
 }
 
+// Sends a request whose body is still on its way when an admin ends account 2's token, by this
+// method.
+fn as_token_ends(ending: Str, user: TestClient, method: Str, path: Str, body: Str) -> Reply {
+  (ended, late) = tasks.all(
+    () => {
+      wait(100ms)
+      admin().call(ending, "/accounts/2/token", "")
+    },
+    () => user.with_slow_body(1s).call(method, path, body),
+  )
+
+  expect ended.status() == if ending == "POST" { 201 } else { 204 }
+  late
+}
+
 test "an admin who's revoked can't get a new token from a request that they had begun" {
   with_server(() => {
-    al = add_user("al", :admin).with_slow_body(1s)
-    (revoked, late) = tasks.all(
-      () => {
-        wait(100ms)
-        admin().delete("/accounts/2/token")
-      },
-      () => al.post("/accounts/2/token", `{}`),
-    )
+    al = add_user("al", :admin)
+    expect as_token_ends("DELETE", al, "POST", "/accounts/2/token", `{}`).status() == 401
+  })
+}
 
-    expect revoked.status() == 204 and late.status() == 401
+// package.stet makes every route take one of these three callers.
+test "a token that has ended neither reads nor writes, even in a request that it began" {
+  (role, method, path, body) = each(
+    (Role.admin, "POST", "/accounts", `{"name":"Spare","role":"admin"}`),
+    (Role.admin, "GET", "/accounts", `{}`),
+    (Role.analyst, "POST", "/comparisons/1/publication", `{"title":"Late"}`),
+    (Role.analyst, "GET", "/comparisons/1/tables", `{}`),
+    (Role.analyst, "GET", "/schemes", `{}`),
+    (Role.adviser, "GET", "/publications", `{}`),
+  )
+
+  ending = each("POST", "DELETE")
+  with_server(() => {
+    (leaver, stayer) = (add_user("leaver", role), add_user("stayer", role))
+    _ = compare(admin(), four_households())
+    expect as_token_ends(ending, leaver, method, path, body).status() == 401
+    expect as_token_ends(ending, stayer, method, path, body).status() is 200 | 201
   })
 }
 
