@@ -30,6 +30,8 @@ SPEC.md is a brief, so these were decided without the owner.
 6. An adviser never sees a cell that's based on too few sample households, and can't get one by
    subtracting a table's other rows from its total.
 7. Advisers see published tables, and nothing else.
+8. A token that's been replaced or revoked does nothing more, even in a request that's still being sent.
+   A request that the database has already begun may finish.
 
 ## Other rules
 - Analysts are one team, and any of them may read, publish, withdraw or delete anything.

@@ -132,6 +132,7 @@ sends what they return.
   winner and a loser from one table in src/model/outcomes.stet.
 - That no reply to an adviser depends on a withheld cost, or on a comparison that's newer than the last
   published one. Each test runs the server with and without the secret, and compares the replies.
+- That a token stops working once it's replaced or revoked, even partway through sending a request.
 - Everything else in HTTP and SQL: roles, drilling down, the replies' fields, retries, crashes and
   races, and that the database's rules refuse bad writes and accept good ones.
 - The whole service, against a separate model on 50,000 households (test/full-size.py).

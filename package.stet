@@ -9,10 +9,10 @@ limits src/main.stet
   only src/access may use server/tables
   nobody may use db.unchecked
 
-  // Every route but these needs an analyst or an admin, and no route is public.
-  only src/publications may use http.SignedIn.admit
+  // Every other table needs an analyst or an admin, and no route is public.
+  only src/publications may use src/access.publications
   nobody may use http.Anyone.admit
 
-  // The library's callers trust a sign-in that may be seconds old, so no route takes one.
+  // The library's callers trust a sign-in that may be seconds old, so routes take src/access's.
   nobody may use http.SignedIn.admit, http.Staff.admit, http.MaybeStaff.admit
   nobody may use http.IfSignedIn.admit, verbs.HasRole.admit

@@ -1,10 +1,12 @@
 // Who is calling, and which tables they may reach. A statement has to take each table from one of
 // these functions, and each of those asks for the caller that it's meant for.
 
+import error
 import json { Json }
 import keys
 import sql { Row }
 import server/auth
+import server/db { Tx }
 import server/http { SignedIn, Staff }
 import server/row_ids { Id }
 import server/tables
@@ -15,32 +17,83 @@ pub type Role = adviser | analyst | admin
 pub Role is Json
 pub Role is Row
 
-pub type Admin = Staff<Text>
+// ## Signing in
 
-// An analyst or an admin.
-pub type Analyst = verbs.HasRole<Text, 1>
-expect Int(Role.analyst) == 1
+// An account, and the token that a request came with. The one in ADMIN_TOKEN has no hash.
+pub type Bearer { account: Int, token_hash: [u8; 32]? }
 
 // The first migration adds this account.
-const first_admin_id: Str = "1"
+const first_admin_id = 1
 
 data TokenOwner is Row { id: Int, role: Role }
 
 // The first admin's token is a setting. Every other is stored, as its hash.
-pub fn sign_in(request: http.SignInRequest, admin_token: keys.Key) -> auth.SignIn<Text> {
+pub fn sign_in(request: http.SignInRequest, admin_token: keys.Key) -> auth.SignIn<Bearer> {
   proof = auth.verify_key("ADMIN_TOKEN", request.bearer(), admin_token) catch e {
     return auth.key_unavailable(e)
   }
 
   if proof is not none {
-    return auth.by_proof_lookup(proof, _ => :found(copy first_admin_id, Int(Role.admin)))
+    first_admin = Bearer { account: first_admin_id, token_hash: none }
+    return auth.by_proof_lookup_with_id(proof, _ => :found(first_admin, Int(Role.admin)), id_of)
   }
 
-  auth.by_hash(request.bearer(), hash => {
-    owner = Accounts.whole().find_by_token<TokenOwner>("token_hash", hash) else return :unknown
-    :found("{owner.id}", Int(owner.role))
-  })
+  auth.by_hash_with_id(request.bearer(), look_up, id_of)
 }
+
+fn look_up(hash: [u8; 32]) -> auth.LookupResult<Bearer> {
+  owner = Accounts.whole().find_by_token<TokenOwner>("token_hash", hash) else return :unknown
+  :found(Bearer { account: owner.id, token_hash: hash }, Int(owner.role))
+}
+
+fn id_of(bearer: Bearer) -> Text { "{bearer.account}" }
+
+// ## Callers
+// A token can end while a request's body is on its way. So each caller's is checked again, and for
+// a write, that's in the write's own transaction.
+
+fn check_token(by: SignedIn<Bearer>, edit tx: Tx) {
+  hash = by.id.token_hash else return
+  own = Accounts.readable(by.owner())
+  if tx.one<Int>("select id from {own} where token_hash = {hash}") is none {
+    fail error.new(401, "That token has ended.")
+  }
+}
+
+// An adviser, an analyst or an admin.
+pub check Reader {}
+
+pub Reader is verbs.Caller<Bearer> {
+  checks = ["token"]
+  fn admit(take by: SignedIn<Bearer>, _given: (), edit tx: Tx) -> Reader {
+    check_token(by, edit tx)
+    Reader {}
+  }
+}
+
+// An analyst or an admin.
+pub check Analyst {}
+
+pub Analyst is verbs.Caller<Bearer> {
+  checks = ["token"]
+  role = Int(Role.analyst)
+  fn admit(take by: SignedIn<Bearer>, _given: (), edit tx: Tx) -> Analyst {
+    check_token(by, edit tx)
+    Analyst {}
+  }
+}
+
+pub check Admin { staff: Staff<Bearer> }
+
+pub Admin is verbs.Caller<Bearer> {
+  checks = ["token"]
+  fn admit(take by: Staff<Bearer>, _given: (), edit tx: Tx) -> Admin {
+    check_token(http.caller_of_staff(by), edit tx)
+    Admin { staff: by }
+  }
+}
+
+// ## The admins' table
 
 pub type Accounts {}
 
@@ -55,7 +108,7 @@ pub Accounts is row_ids.Table {
 }
 
 pub fn accounts(admin: Admin) -> sql.Writable<Accounts, sql.Everyone> {
-  Accounts.whole().for_staff(admin)
+  Accounts.whole().for_staff(admin.staff)
 }
 
 // ## The analysts' tables
@@ -85,7 +138,7 @@ pub fn outcomes(_: Analyst) -> sql.Writable<Outcomes, sql.Everyone> { Outcomes.r
 
 pub type Publications {}
 Publications is tables.Shared { name = "publication" }
-pub fn publications(_: SignedIn<Text>) -> sql.Rows<Publications> { Publications.rows().read_only() }
+pub fn publications(_: Reader) -> sql.Rows<Publications> { Publications.rows().read_only() }
 
 pub fn publications_to_change(_: Analyst) -> sql.Writable<Publications, sql.Everyone> {
   Publications.rows()

@@ -6,14 +6,14 @@ import server/db { Page, Tx }
 import server/http { Created }
 import server/row
 import server/verbs { Verbs }
-import ./access { Analyst }
+import ./access { Analyst, Bearer }
 import ./api { Added, Paging }
 import ./model/outcomes { Outcome }
 import ./model/tallies
 import ./populations
 import ./schemes
 
-pub fn add_routes(edit router: http.Router<Text>) {
+pub fn add_routes(edit router: http.Router<Bearer>) {
   router.with(api.whole_population, group => group.change("POST /comparisons", add_comparison))
   router.read("GET /comparisons", list_comparisons)
   router.query("GET /comparisons/:id", get)

@@ -8,7 +8,7 @@ import system
 import server/config
 import server/db { Db }
 import server/http
-import ./access { Role }
+import ./access { Bearer, Role }
 import ./accounts
 import ./database
 import ./publications
@@ -17,7 +17,7 @@ import ./comparisons
 import ./populations
 import ./schemes
 
-fn add_routes(edit router: http.Router<Text>) {
+fn add_routes(edit router: http.Router<Bearer>) {
   accounts.add_routes(edit router)
   schemes.add_routes(edit router)
   populations.add_routes(edit router)

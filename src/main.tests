@@ -80,7 +80,7 @@ test "an admin who's revoked can't get a new token from a request that they had 
   })
 }
 
-// package.stet makes every route take one of these three callers.
+// These cover the three callers in src/access.stet, of which every route takes one.
 test "a token that has ended neither reads nor writes, even in a request that it began" {
   (role, method, path, body) = each(
     (Role.admin, "POST", "/accounts", `{"name":"Spare","role":"admin"}`),
@@ -97,6 +97,14 @@ test "a token that has ended neither reads nor writes, even in a request that it
     _ = compare(admin(), four_households())
     expect as_token_ends(ending, leaver, method, path, body).status() == 401
     expect as_token_ends(ending, stayer, method, path, body).status() is 200 | 201
+  })
+}
+
+test "when two admins revoke each other at once, just one of them does" {
+  with_server(() => {
+    admins = [add_user("al", :admin), add_user("cy", :admin)]
+    statuses = tasks.map_index(2, i => admins[i].delete("/accounts/{3 - i}/token").status())
+    expect statuses.sorted() == [204, 401]
   })
 }
 

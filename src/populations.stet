@@ -7,12 +7,12 @@ import server/db { Page, Tx }
 import server/http { Created }
 import server/row
 import server/verbs { Verbs }
-import ./access { Analyst }
+import ./access { Analyst, Bearer }
 import ./api { Added, Name, Paging }
 import ./model/amounts { Weight, Weighted, max_households }
 import ./model/household { FamilyType, Household, Members, People, Reference, Region }
 
-pub fn add_routes(edit router: http.Router<Text>) {
+pub fn add_routes(edit router: http.Router<Bearer>) {
   router.with(http.Options { ..api.whole_population, max_body: 64 << 20 }, group => {
     group.change("POST /populations", add_population)
   })

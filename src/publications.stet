@@ -5,9 +5,9 @@ import json { Json }
 import settings
 import sql { Row }
 import server/db { Page, Tx }
-import server/http { Created, SignedIn }
+import server/http { Created }
 import server/verbs { Verbs }
-import ./access { Analyst }
+import ./access { Analyst, Bearer, Reader }
 import ./api { Added, Paging }
 import ./model/published { PublishedTables }
 import ./model/withholding { MinSample }
@@ -16,7 +16,7 @@ import ./results { Group }
 // The operator's setting. A publication keeps the one that it was made under.
 pub data Policy { min_sample: MinSample }
 
-pub fn add_routes(edit router: http.Router<Text>) {
+pub fn add_routes(edit router: http.Router<Bearer>) {
   router.with(
     api.whole_population,
     group => group.change("POST /comparisons/:id/publication", publish),
@@ -50,11 +50,11 @@ fn publish(analyst: Analyst, edit tx: Tx, id: Int, new: NewPublication) -> Creat
   )
 }
 
-fn list_publications(reader: SignedIn<Text>, paging: Paging) -> Page<Heading> {
+fn list_publications(reader: Reader, paging: Paging) -> Page<Heading> {
   db.page<Heading>(access.publications(reader), "id", paging.page())
 }
 
-fn show_publication(reader: SignedIn<Text>, id: Int) -> Publication {
+fn show_publication(reader: Reader, id: Int) -> Publication {
   stored = error.found(db.find<Stored>(access.publications(reader), id))
   Publication { heading: format.Flat(stored.heading), tables: stored.tables.value }
 }

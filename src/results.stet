@@ -6,7 +6,7 @@ import sql
 import server/db { Page, Tx }
 import server/http
 import server/verbs { Verbs }
-import ./access { Analyst, Outcomes }
+import ./access { Analyst, Bearer, Outcomes }
 import ./api { Paging }
 import ./comparisons
 import ./model/amounts { Dollars, Weighted, WeightedDollars }
@@ -19,7 +19,7 @@ import ./model/tax { Scheme }
 import ./populations
 import ./schemes
 
-pub fn add_routes(edit router: http.Router<Text>) {
+pub fn add_routes(edit router: http.Router<Bearer>) {
   router.with(
     api.whole_population,
     group => group.query("GET /comparisons/:id/tables", show_tables),

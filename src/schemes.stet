@@ -6,11 +6,11 @@ import server/db { Page, Tx }
 import server/http { Created }
 import server/row
 import server/verbs { Verbs }
-import ./access { Analyst }
+import ./access { Analyst, Bearer }
 import ./api { Added, Name, Paging }
 import ./model/tax { Bands, Credits, Scheme }
 
-pub fn add_routes(edit router: http.Router<Text>) {
+pub fn add_routes(edit router: http.Router<Bearer>) {
   router.change("POST /schemes", add_scheme)
   router.read("GET /schemes", list_schemes)
   router.read("GET /schemes/:id", show_scheme)
