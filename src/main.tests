@@ -58,6 +58,13 @@ test "a token ends when it's replaced or revoked" {
   })
 }
 
+test "the routes refuse to replace or revoke the token in ADMIN_TOKEN" {
+  with_server(() => {
+    expect admin().delete("/accounts/1/token").status() == 409
+    expect admin().post("/accounts/1/token", "").status() == 409
+  })
+}
+
 // Sends a request whose body is still on its way when an admin ends account 2's token, by this
 // method.
 fn as_token_ends(ending: Str, user: TestClient, method: Str, path: Str, body: Str) -> Reply {
