@@ -65,6 +65,34 @@ test "the routes refuse to replace or revoke the token in ADMIN_TOKEN" {
   })
 }
 
+data Issued { account: Int, client: TestClient, has_ended: Bool = false }
+
+test "whichever account it's for, a reply that says a token has ended is true" {
+  steps = List.filled_by(2, _ => (each("POST", "DELETE"), each(1, 2)))
+  with_server(() => {
+    var tokens: List<Issued> = [
+      Issued { account: 1, client: admin() },
+      Issued { account: 2, client: add_user("al", :admin) },
+    ]
+
+    manager = add_user("cy", :admin)
+    for (method, account) in steps {
+      reply = manager.call(method, "/accounts/{account}/token", "")
+      for edit token in tokens {
+        if token.account == account and reply.status() < 300 { token.has_ended = true }
+      }
+
+      if reply.status() == 201 {
+        tokens.push(Issued { account, client: with_token("new", reply.text_at("token")) })
+      }
+
+      for token in tokens {
+        expect token.client.get("/accounts").status() == if token.has_ended { 401 } else { 200 }
+      }
+    }
+  })
+}
+
 // Sends a request whose body is still on its way when an admin ends account 2's token, by this
 // method.
 fn as_token_ends(ending: Str, user: TestClient, method: Str, path: Str, body: Str) -> Reply {
