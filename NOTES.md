@@ -53,4 +53,5 @@ SPEC.md is a brief, so these were decided without the owner.
   20 credits in a scheme, $1 billion for an income or a threshold, $1 million for a credit, and 10
   million for a weight.
 - A comparison whose weighted gains and losses together pass $100 trillion gets 422.
-- The token in `ADMIN_TOKEN` can only be changed by changing that setting.
+- Account 1's only token is `ADMIN_TOKEN`, which ends when that setting is changed. Asking to replace or
+  revoke it gets 409.

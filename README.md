@@ -46,7 +46,7 @@ An admin may do all that an analyst may, and an analyst all that an adviser may.
 | Who | Route | What it does |
 |-|-|-|
 | Admin | `POST`, `GET /accounts` | Adds or lists accounts, whose `role` is `adviser`, `analyst` or `admin` |
-| Admin | `POST`, `DELETE /accounts/:id/token` | Replaces or revokes an account's token |
+| Admin | `POST`, `DELETE /accounts/:id/token` | Replaces or revokes an account's token, except for `ADMIN_TOKEN` |
 | Analyst | `POST`, `GET /schemes`, `/populations`, `/comparisons` | Adds one, or lists them |
 | Analyst | `GET`, `DELETE /schemes/:id`, `/populations/:id`, `/comparisons/:id` | Shows or deletes one |
 | Analyst | `GET /populations/:id/households` | Lists households as they were loaded |

@@ -23,7 +23,7 @@ pub Role is Row
 pub type Bearer { account: Int, token_hash: [u8; 32]? }
 
 // The first migration adds this account.
-const first_admin_id = 1
+pub const first_admin_id = 1
 
 data TokenOwner is Row { id: Int, role: Role }
 

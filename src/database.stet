@@ -151,5 +151,15 @@ pub Migrations is db.Schema {
           $$)
         """,
     ),
+
+    // The first admin has only ADMIN_TOKEN, so changing that ends every way into the account.
+    db.step(
+      "first_admin_has_no_stored_token",
+      """
+        update account set token_hash = null where id = 1;
+        alter table account add constraint first_admin_has_no_stored_token
+          check (id <> 1 or token_hash is null)
+        """,
+    ),
   ]
 }

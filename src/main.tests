@@ -65,6 +65,20 @@ test "the routes refuse to replace or revoke the token in ADMIN_TOKEN" {
   })
 }
 
+test "a token that an older build stored for the first admin ends at startup" {
+  up_to_accounts = database.Migrations.steps.first_items(3)
+  inserts: List<Sql> = [
+    "update account set token_hash = sha256('the first admin''s spare token')",
+    "insert into account values (2, 'al', 'admin', sha256('another admin''s token'))",
+  ]
+
+  test_db.run(main, up_to_accounts, inserts: inserts, () => {
+    expect with_token("spare", "the first admin's spare token").get("/accounts").status() == 401
+    expect with_token("al", "another admin's token").get("/accounts").status() == 200
+    expect status_of(["update account set token_hash = 'x' where id = 1"]) == 400
+  })
+}
+
 data Issued { account: Int, client: TestClient, has_ended: Bool = false }
 
 test "whichever account it's for, a reply that says a token has ended is true" {
