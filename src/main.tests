@@ -561,6 +561,21 @@ test "a comparison is published once, and stays until that's withdrawn" {
   })
 }
 
+test "analysts are told which comparison was published, and advisers aren't" {
+  with_server(() => {
+    (ann, vic) = (add_user("ann", :analyst), add_user("vic", :adviser))
+    _ = compare(ann, four_households())
+    _ = publish(ann, compare(ann, four_households()))
+    for (path, field) in [
+      ("/publications", "items.0.comparison_id"),
+      ("/publications/1", "comparison_id"),
+    ] {
+      expect ann.get(path).int_at(field) == 2 and admin().get(path).int_at(field) == 2
+      expect vic.get(path).contains("A child credit") and not vic.get(path).contains("comparison")
+    }
+  })
+}
+
 // ## What advisers can't work out
 
 // A low minimum keeps the populations small, since these tests try every word that's in them.
