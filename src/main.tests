@@ -613,7 +613,7 @@ test "nothing that an adviser is sent depends on a withheld cost" {
   })
 }
 
-test "an adviser can't tell that a comparison has been made, while nothing later is published" {
+test "an adviser can't tell that a comparison has been made, even from a later publication" {
   set_time_limit(5m)
   two_worlds.run(with_server, worlds => {
     (ann, vic) = (add_user("ann", :analyst), add_user("vic", :adviser))
@@ -621,6 +621,8 @@ test "an adviser can't tell that a comparison has been made, while nothing later
       ann.get("/comparisons/{compare(ann, [single("a", 110_000)])}")
     })
 
+    _ = vic.get("/publications")
+    _ = publish(ann, compare(ann, [single("a", 5)]))
     _ = vic.delete("/schemes/1")
   })
 }
