@@ -12,8 +12,6 @@ SPEC.md is a brief, so these were decided without the owner.
   gives nothing away. Nothing stops an adviser from comparing two breakdowns, or two publications of
   nearly the same proposal. The households are invented, so this was judged acceptable. It wouldn't be
   for real ones.
-- **May advisers know how much goes unpublished?** A publication shows its `comparison_id`, and ids
-  count up. So an adviser can tell how many comparisons came before it, though nothing about them.
 - **Which income ranks a household?** Its income after the baseline's tax and credits, divided by the
   modified OECD scale. Each tenth holds a tenth of the weighted households, and not of the people.
 - **Can a credit exceed the tax owed?** Yes, and the rest is paid out. Each credit shrinks by itself,
@@ -43,6 +41,7 @@ SPEC.md is a brief, so these were decided without the owner.
 - An income may be negative. That pays no tax, and lowers the household's income for credits and ranking.
 - A group that's drilled into keeps the whole population's tenths.
 - Only a whole population's tables are published, and a comparison has one publication at a time.
+- A publication's `comparison_id` is left out for advisers.
 - A publication keeps the `MIN_SAMPLE` that it was made under.
 - A row's winners, losers and unchanged are withheld together, and its cost separately. A group with no
   sample households is withheld too.

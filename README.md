@@ -130,8 +130,8 @@ sends what they return.
   row is the smallest.
 - That drilling by `outcome` picks the households that the tables count. Both take the limits of a
   winner and a loser from one table in src/model/outcomes.stet.
-- That no reply to an adviser depends on a withheld cost, or on a comparison that's newer than the last
-  published one. Each test runs the server with and without the secret, and compares the replies.
+- That no reply to an adviser depends on a withheld cost, or on a comparison that isn't published. Each
+  test runs the server with and without the secret, and compares the replies.
 - That a token stops working once it's replaced or revoked, even partway through sending a request.
 - Everything else in HTTP and SQL: roles, drilling down, the replies' fields, retries, crashes and
   races, and that the database's rules refuse bad writes and accept good ones.

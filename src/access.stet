@@ -61,13 +61,13 @@ fn check_token(by: SignedIn<Bearer>, edit tx: Tx) {
 }
 
 // An adviser, an analyst or an admin.
-pub check Reader {}
+pub check Reader { pub is_adviser: Bool }
 
 pub Reader is verbs.Caller<Bearer> {
   checks = ["token"]
   fn admit(take by: SignedIn<Bearer>, _given: (), edit tx: Tx) -> Reader {
     check_token(by, edit tx)
-    Reader {}
+    Reader { is_adviser: by.role < Int(Role.analyst) }
   }
 }
 

@@ -29,9 +29,14 @@ pub fn add_routes(edit router: http.Router<Bearer>) {
 type Title = Text where 1 <= it.char_count() <= 200
 
 data NewPublication is Json { title: Title }
-data Heading is Json, Row { id: Int, comparison_id: Int, title: Text, published_at: Moment }
+data Heading is Json, Row { id: Int, comparison_id: Int?, title: Text, published_at: Moment }
 data Stored is Row { heading: Heading, tables: json.AsText<PublishedTables> }
 data Publication is Json { heading: format.Flat<Heading>, tables: PublishedTables }
+
+// Ids count up, so a comparison's would tell an adviser how many others haven't been published.
+fn Heading.for_reader(self, reader: Reader) -> Heading {
+  Heading { ..self, comparison_id: if reader.is_adviser { none } else { @comparison_id } }
+}
 
 // Only the whole population is published, since two overlapping groups could be subtracted.
 fn publish(analyst: Analyst, edit tx: Tx, id: Int, new: NewPublication) -> Created<Added> {
@@ -51,12 +56,16 @@ fn publish(analyst: Analyst, edit tx: Tx, id: Int, new: NewPublication) -> Creat
 }
 
 fn list_publications(reader: Reader, paging: Paging) -> Page<Heading> {
-  db.page<Heading>(access.publications(reader), "id", paging.page())
+  page = db.page<Heading>(access.publications(reader), "id", paging.page())
+  Page { items: page.items.map(heading => heading.for_reader(reader)), next: page.next }
 }
 
 fn show_publication(reader: Reader, id: Int) -> Publication {
   stored = error.found(db.find<Stored>(access.publications(reader), id))
-  Publication { heading: format.Flat(stored.heading), tables: stored.tables.value }
+  Publication {
+    heading: format.Flat(stored.heading.for_reader(reader)),
+    tables: stored.tables.value,
+  }
 }
 
 fn withdraw(analyst: Analyst, edit tx: Tx, id: Int) {
