@@ -41,3 +41,8 @@ pub type Weight = Weighted where 0 < it <= 10_000_000
 
 // Dollars times a weight, with nothing rounded.
 pub type WeightedDollars = Decimal(4)
+
+// The code and its claims both work in these types' smallest units, so a wrong scale would be wrong
+// in both.
+claim Fraction(1).units == whole_rate
+claim WeightedDollars(1).units == Dollars(1).units * Weighted(1).units
