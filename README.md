@@ -104,7 +104,8 @@ The advisers' tables:
 - Each figure is the true one, for a group with enough sample households, and comes from either none or
   enough of them.
 - Subtracting one breakdown's shown rows from a shown total never leaves a figure that comes from just
-  a few sample households. Nothing is proved of comparing two breakdowns or two publications.
+  a few sample households. That doesn't make a withheld figure secret. An adviser can sometimes work one
+  out from a tenth's known size, another breakdown or another publication, as NOTES.md shows.
 - The total is shown whenever it's large enough. So is each row, except that one more may be withheld
   to cover a cost, and one for each of the three counts that needs covering.
 - Changing only withheld figures changes nothing that's published. Which rows are withheld does depend
@@ -122,8 +123,8 @@ sends what they return.
   publication.
 - As a population is committed, the database checks its totals against its households. As a comparison
   is, it checks that each household has one outcome, with the same weight, region and family type.
-  Neither can gain or lose a row afterward. It doesn't check an outcome's incomes or tenth, or go back
-  over rows that were saved before these rules were added.
+  No later insert or delete can give either a row more or less. It doesn't check an outcome's incomes or
+  tenth, stop a `truncate`, or go back over rows that were saved before these rules were added.
 
 ### Only tested
 - That the order of loading makes no difference, that a family type fits the ages, and that a covering

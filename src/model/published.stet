@@ -109,7 +109,7 @@ pub fn for_advisers(tables: Tables, least: MinSample) -> PublishedTables {
   claim are_safe(result.by_family_type, tables.by_family_type, least)
   claim are_safe(result.by_region, tables.by_region, least)
 
-  // Subtracting from a total that's shown gives nothing away.
+  // Subtracting from a total that's shown leaves a figure from none or enough sample households.
   claim every figure: Figure {
     if result.total.shows(figure) {
       hide_each_other(result.by_tenth, tables.by_tenth, figure, least)
