@@ -52,24 +52,27 @@ fn id_of(bearer: Bearer) -> Text { "{bearer.account}" }
 // A token can end while a request's body is on its way. So each caller's is checked again, and for
 // a write, that's in the write's own transaction.
 
-fn check_token(by: SignedIn<Bearer>, edit tx: Tx) {
+fn check_token(by: SignedIn<Bearer>, find: fn(sql.Statement<Int>) -> Int? fails error.Error) {
   hash = by.id.token_hash else return
   own = Accounts.readable(by.owner())
-  if tx.one<Int>("select id from {own} where token_hash = {hash}") is none {
+  if find("select id from {own} where token_hash = {hash}") is none {
     fail error.new(401, "That token has ended.")
   }
 }
 
-// An adviser, an analyst or an admin.
-pub check Reader { pub is_adviser: Bool }
+// An adviser, an analyst or an admin. Their token is checked by `publications`, since a check in
+// `admit` needs a transaction, and would queue behind the analysts' long ones.
+pub check Reader { by: SignedIn<Bearer> }
 
 pub Reader is verbs.Caller<Bearer> {
-  checks = ["token"]
-  fn admit(take by: SignedIn<Bearer>, _given: (), edit tx: Tx) -> Reader {
-    check_token(by, edit tx)
-    Reader { is_adviser: by.role < Int(Role.analyst) }
+  checks = []
+  may_write = false
+  fn admit(take by: SignedIn<Bearer>, _given: (), edit _tx: verbs.NoDatabase) -> Reader {
+    Reader { by }
   }
 }
+
+pub fn Reader.is_adviser(self) -> Bool { @by.role < Int(Role.analyst) }
 
 // An analyst or an admin.
 pub check Analyst {}
@@ -78,7 +81,7 @@ pub Analyst is verbs.Caller<Bearer> {
   checks = ["token"]
   role = Int(Role.analyst)
   fn admit(take by: SignedIn<Bearer>, _given: (), edit tx: Tx) -> Analyst {
-    check_token(by, edit tx)
+    check_token(by, statement => tx.one<Int>(statement))
     Analyst {}
   }
 }
@@ -88,7 +91,7 @@ pub check Admin { staff: Staff<Bearer> }
 pub Admin is verbs.Caller<Bearer> {
   checks = ["token"]
   fn admit(take by: Staff<Bearer>, _given: (), edit tx: Tx) -> Admin {
-    check_token(http.caller_of_staff(by), edit tx)
+    check_token(http.caller_of_staff(by), statement => tx.one<Int>(statement))
     Admin { staff: by }
   }
 }
@@ -138,7 +141,11 @@ pub fn outcomes(_: Analyst) -> sql.Writable<Outcomes, sql.Everyone> { Outcomes.r
 
 pub type Publications {}
 Publications is tables.Shared { name = "publication" }
-pub fn publications(_: Reader) -> sql.Rows<Publications> { Publications.rows().read_only() }
+
+pub fn publications(reader: Reader) -> sql.Rows<Publications> {
+  check_token(reader.by, statement => db.one<Int>(statement))
+  Publications.rows().read_only()
+}
 
 pub fn publications_to_change(_: Analyst) -> sql.Writable<Publications, sql.Everyone> {
   Publications.rows()

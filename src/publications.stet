@@ -35,7 +35,7 @@ data Publication is Json { heading: format.Flat<Heading>, tables: PublishedTable
 
 // Ids count up, so a comparison's would tell an adviser how many others haven't been published.
 fn Heading.for_reader(self, reader: Reader) -> Heading {
-  Heading { ..self, comparison_id: if reader.is_adviser { none } else { @comparison_id } }
+  Heading { ..self, comparison_id: if reader.is_adviser() { none } else { @comparison_id } }
 }
 
 // Only the whole population is published, since two overlapping groups could be subtracted.
