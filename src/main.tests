@@ -576,6 +576,79 @@ test "analysts are told which comparison was published, and advisers aren't" {
   })
 }
 
+// ## Queries
+
+// Compares a flat 20% with 30% on income over `from`. The households' incomes are $1,000, $2,000
+// and so on to $200,000, so each tenth has 20 of them.
+fn compare_rise(analyst: TestClient, from: Int, credits: Str = "[]") -> Int {
+  households = List.filled_by(200, at => {
+    household("h{at}", "100", "auckland", "single", [(40, 1_000 * (at + 1))])
+  })
+
+  population = add_population(analyst, households).int_at("id")
+  baseline = add_scheme(analyst, flat_20).int_at("id")
+  proposal = add_scheme(analyst, top_rate_30.replace("100000", "{from}"), credits).int_at("id")
+  post_comparison(analyst, population, baseline, proposal).int_at("id")
+}
+
+fn is_refused_for(reply: Reply, field: Str) -> Bool {
+  reply.status() == 400 and reply.text_at("field") == field
+}
+
+test "a filter that's mistyped, empty or on the wrong route is refused" {
+  with_server(() => {
+    (ann, vic) = (add_user("ann", :analyst), add_user("vic", :adviser))
+    _ = publish(ann, compare_rise(ann, 183_000))
+    for (path, field) in [
+      ("/comparisons/1/tables?regoin=otago", "regoin"),
+      ("/comparisons/1/tables?decile=1", "decile"),
+      ("/comparisons/1/tables?Region=otago", "Region"),
+      ("/comparisons/1/tables?limit=5", "limit"),
+      ("/comparisons/1/households?tenth=10&outcom=loser", "outcom"),
+      ("/populations/1/households?region=otago", "region"),
+      ("/comparisons/1/tables?region=", "region"),
+      ("/comparisons/1/tables?region", "region"),
+      ("/comparisons/1/households?tenth=", "tenth"),
+    ] {
+      expect is_refused_for(ann.get(path), field)
+    }
+
+    expect is_refused_for(vic.get("/publications/1?region=otago"), "region")
+    expect vic.get("/comparisons/1/tables?regoin=otago").status() == 403
+    expect anonymous().get("/publications/1?region=otago").status() == 401
+    expect anonymous().get("/comparisons/1/tables?regoin=otago").status() == 401
+    expect anonymous().get("/healthz?x=1").status() == 200
+  })
+}
+
+test "a bare ?, a spare &, an escaped name and an empty `after` are harmless" {
+  with_server(() => {
+    ann = add_user("ann", :analyst)
+    _ = compare_rise(ann, 183_000)
+    for query in ["tenth=10&", "&&tenth=10", "%74enth=10"] {
+      top = ann.get("/comparisons/1/tables?{query}")
+      expect top.json_at("total.losers") == "1700.00" and top.json_at("total.unchanged") == "300.00"
+      expect top.json_at("total.cost") == "-1530000.0000"
+    }
+
+    for query in ["", "&", "after=", "after"] {
+      expect column(ann.get("/schemes?{query}"), "items", "id") == "1 2"
+    }
+  })
+}
+
+test "asking to publish one region publishes nothing" {
+  with_server(() => {
+    ann = add_user("ann", :analyst)
+    _ = publish(ann, compare_rise(ann, 183_000))
+    _ = compare_rise(ann, 163_000)
+    reply = ann.post("/comparisons/2/publication?region=otago", `{"title":"Otago"}`)
+    expect is_refused_for(reply, "region")
+    expect column(ann.get("/publications"), "items", "id") == "1"
+    expect publish(ann, 2).status() == 201
+  })
+}
+
 // ## What advisers can't work out
 
 // A low minimum keeps the populations small, since these tests try every word that's in them.
