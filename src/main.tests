@@ -649,6 +649,95 @@ test "asking to publish one region publishes nothing" {
   })
 }
 
+// Each route but the health check, with ids that exist in the test below.
+fn each_route() -> List<(Text, Text)> {
+  scenarios.served_routes()
+    .filter(((_, pattern)) => pattern != "/healthz")
+    .map(((method, pattern)) => {
+      (method, pattern.replace("/accounts/:id", "/accounts/2").replace(":id", "1"))
+    })
+}
+
+fn saved_rows() -> List<List<Text?>> {
+  test_db.rows("""
+    select t::text from account t union all select t::text from scheme t
+    union all select t::text from population t union all select t::text from comparison t
+    union all select t::text from publication t order by 1
+    """)
+}
+
+// No type can read %ff, so a route that doesn't refuse it has ignored that part of its query. This
+// finds each route by itself, including any that's added later.
+test "no route ignores any part of its query" {
+  filters = ["tenth", "family_type", "region", "outcome"]
+  names = ["after", "limit", "reference", "id", "Limit", "regoin", "limit[]", "?limit"]
+  with_server(() => {
+    ann = add_user("ann", :analyst)
+    _ = publish(ann, compare(ann, four_households()))
+    before = saved_rows()
+    expect each_route().size >= 23
+    for (method, path) in each_route() {
+      send = if path.ends_with("/working") { "{path}?reference=rich&" } else { "{path}?" }
+      for name in names {
+        expect is_refused_for(admin().call(method, "{send}{name}=%ff", ""), name)
+      }
+
+      for name in filters {
+        for value in ["=%ff", "=", ""] {
+          expect is_refused_for(admin().call(method, "{send}{name}{value}", ""), name)
+        }
+      }
+
+      // A value that has no name leaves no field to report.
+      nameless = admin().call(method, "{send}=otago", "")
+      expect nameless.status() == 400 and nameless.contains("isn't a name")
+    }
+
+    expect saved_rows() == before
+  })
+}
+
+test "on every route, a bad query makes no difference to a 401 or a 403" {
+  with_server(() => {
+    callers = [anonymous(), add_user("vic", :adviser), add_user("ann", :analyst)]
+    for (method, path) in each_route() {
+      for caller in callers {
+        usual = caller.call(method, path, "").status()
+        expected = if usual is 401 | 403 { usual } else { 400 }
+        for query in ["regoin=otago", "region="] {
+          expect caller.call(method, "{path}?{query}", "").status() == expected
+        }
+      }
+    }
+  })
+}
+
+test "a token that ends while a bad query is being sent still gets 401" {
+  (role, method, path) = each(
+    (Role.admin, "POST", "/accounts?x=1"),
+    (Role.analyst, "POST", "/schemes?x=1"),
+    (Role.analyst, "GET", "/comparisons/1/tables?region="),
+    (Role.analyst, "GET", "/schemes?x=1"),
+    (Role.adviser, "GET", "/publications?x=1"),
+    (Role.adviser, "GET", "/publications/1?region=otago"),
+  )
+
+  with_server(() => {
+    leaver = add_user("leaver", role)
+    expect as_token_ends("DELETE", leaver, method, path, `{}`).status() == 401
+  })
+}
+
+test "a bad query is refused even under an idempotency key that's been used" {
+  with_server(() => {
+    ann = add_user("ann", :analyst)
+    (keyed, id) = (ann.with_header("idempotency-key", "k"), compare(ann, four_households()))
+    expect publish(keyed, id).status() == 201
+    reply = keyed.post("/comparisons/{id}/publication?region=otago", `{"title":"A child credit"}`)
+    expect is_refused_for(reply, "region")
+  })
+}
+
 // ## What advisers can't work out
 
 // A low minimum keeps the populations small, since these tests try every word that's in them.
