@@ -47,6 +47,7 @@ SPEC.md is a brief, so these were decided without the owner.
 7. Advisers see published tables, and nothing else.
 8. A token that's been replaced or revoked does nothing more, even in a request that's still being sent.
    A request that the database has already begun may finish.
+9. No request succeeds with part of its query ignored, except at `/healthz`.
 
 ## Other rules
 - Analysts are one team, and any of them may read, publish, withdraw or delete anything.
@@ -56,8 +57,8 @@ SPEC.md is a brief, so these were decided without the owner.
 - A household's reference is unique in its population. Its family type has to fit its numbers of adults
   and children, except that `other` fits any.
 - An income may be negative. That pays no tax, and lowers the household's income for credits and ranking.
-- A group that's drilled into keeps the whole population's tenths. A filter whose name is misspelled, or
-  whose value is empty, is ignored.
+- A group that's drilled into keeps the whole population's tenths.
+- A query that gives a value with no name, as in `?=otago`, gets 400 with no `field`.
 - Only a whole population's tables are published, and a comparison has one publication at a time.
 - A publication's `comparison_id` is left out for advisers.
 - A publication keeps the `MIN_SAMPLE` that it was made under.

@@ -62,6 +62,10 @@ To drill into a group, give a comparison's `tables` or `households` any of `tent
 `family_type`, `region` and `outcome` (`winner`, `loser` or `unchanged`). Lists take `limit`, and
 `after` with the last reply's `next`. A write that's repeated with its `Idempotency-Key` is done once.
 
+A name in a query that its route doesn't take gets 400 with that name in `field`, and so does an empty
+filter. Case matters, and a 401 or a 403 comes first. An empty `after` means the first page, and
+`/healthz` ignores its query.
+
 ## The model
 - Money is dollars a year, to the cent. Rates are fractions, to four places, and weights have two.
 - Each person is taxed on their own income, and the tax is rounded down to a cent.
@@ -134,6 +138,8 @@ sends what they return.
 - That no reply to an adviser depends on a withheld cost, or on a comparison that isn't published. Each
   test runs the server with and without the secret, and compares the replies.
 - That a token stops working once it's replaced or revoked, even partway through sending a request.
+- That no route ignores part of its query. The test finds the routes by itself, and sends each one every
+  name that any of them takes, and some that none does.
 - Everything else in HTTP and SQL: roles, drilling down, the replies' fields, retries, crashes and
   races, and that the database's rules refuse bad writes and accept good ones.
 - The whole service, against a separate model on 50,000 households (test/full-size.py).

@@ -11,6 +11,7 @@ import server/http { SignedIn, Staff }
 import server/row_ids { Id }
 import server/tables
 import server/verbs
+import ./queries
 
 // In order of rank, since the library knows a role by its number.
 pub type Role = adviser | analyst | admin
@@ -50,7 +51,8 @@ fn id_of(bearer: Bearer) -> Text { "{bearer.account}" }
 
 // ## Callers
 // A token can end while a request's body is on its way. So each caller's is checked again, and for
-// a write, that's in the write's own transaction.
+// a write, that's in the write's own transaction. The query's names are checked next, which is
+// after any 401 or 403, and before a repeated write is given its first reply.
 
 fn check_token(by: SignedIn<Bearer>, find: fn(sql.Statement<Int>) -> Int? fails error.Error) {
   hash = by.id.token_hash else return
@@ -60,6 +62,8 @@ fn check_token(by: SignedIn<Bearer>, find: fn(sql.Statement<Int>) -> Int? fails 
   }
 }
 
+data Asked { request: http.Request }
+
 // An adviser, an analyst or an admin. Their token is checked by `publications`, since a check in
 // `admit` needs a transaction, and would queue behind the analysts' long ones.
 pub check Reader { by: SignedIn<Bearer> }
@@ -67,8 +71,17 @@ pub check Reader { by: SignedIn<Bearer> }
 pub Reader is verbs.Caller<Bearer> {
   checks = []
   may_write = false
+
   fn admit(take by: SignedIn<Bearer>, _given: (), edit _tx: verbs.NoDatabase) -> Reader {
     Reader { by }
+  }
+
+  // A bad query never reaches `publications`, so its token is checked here.
+  fn enter(by: SignedIn<Bearer>, request: http.Request) {
+    queries.check_names(request) catch e {
+      check_token(by, statement => db.one<Int>(statement))
+      fail e
+    }
   }
 }
 
@@ -80,8 +93,9 @@ pub check Analyst {}
 pub Analyst is verbs.Caller<Bearer> {
   checks = ["token"]
   role = Int(Role.analyst)
-  fn admit(take by: SignedIn<Bearer>, _given: (), edit tx: Tx) -> Analyst {
+  fn admit(take by: SignedIn<Bearer>, given: Asked, edit tx: Tx) -> Analyst {
     check_token(by, statement => tx.one<Int>(statement))
+    queries.check_names(given.request)
     Analyst {}
   }
 }
@@ -90,8 +104,9 @@ pub check Admin { staff: Staff<Bearer> }
 
 pub Admin is verbs.Caller<Bearer> {
   checks = ["token"]
-  fn admit(take by: Staff<Bearer>, _given: (), edit tx: Tx) -> Admin {
+  fn admit(take by: Staff<Bearer>, given: Asked, edit tx: Tx) -> Admin {
     check_token(http.caller_of_staff(by), statement => tx.one<Int>(statement))
+    queries.check_names(given.request)
     Admin { staff: by }
   }
 }

@@ -637,6 +637,19 @@ test "a bare ?, a spare &, an escaped name and an empty `after` are harmless" {
   })
 }
 
+test "every list takes `after` and `limit`" {
+  with_server(() => {
+    _ = publish(admin(), compare(admin(), four_households()))
+    for list in ["accounts", "schemes", "populations", "comparisons", "publications"] {
+      expect admin().get("/{list}?after=&limit=1").int_at("items.size") == 1
+    }
+
+    for owner in ["populations", "comparisons"] {
+      expect admin().get("/{owner}/1/households?after=&limit=1").int_at("items.size") == 1
+    }
+  })
+}
+
 test "asking to publish one region publishes nothing" {
   with_server(() => {
     ann = add_user("ann", :analyst)

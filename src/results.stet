@@ -31,12 +31,15 @@ pub fn add_routes(edit router: http.Router<Bearer>) {
 // ## Groups
 
 // The households that match every field that's given.
-pub data Group is http.Query {
+pub data Group {
   tenth: Tenth? = none,
   family_type: FamilyType? = none,
   region: Region? = none,
   outcome: Verdict? = none,
 }
+
+// An empty filter is refused, and isn't taken for one that was left out.
+pub Group is http.Query { null_is_none = false }
 
 fn outcomes_in(analyst: Analyst, id: Int, group: Group) -> sql.Rows<Outcomes> {
   var rows = access.outcomes(analyst).read_only().where("comparison_id = {id}")
