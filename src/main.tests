@@ -576,8 +576,6 @@ test "analysts are told which comparison was published, and advisers aren't" {
   })
 }
 
-// ## Queries
-
 // Compares a flat 20% with 30% on income over `from`. The households' incomes are $1,000, $2,000
 // and so on to $200,000, so each tenth has 20 of them.
 fn compare_rise(analyst: TestClient, from: Int, credits: Str = "[]") -> Int {
@@ -590,6 +588,70 @@ fn compare_rise(analyst: TestClient, from: Int, credits: Str = "[]") -> Int {
   proposal = add_scheme(analyst, top_rate_30.replace("100000", "{from}"), credits).int_at("id")
   post_comparison(analyst, population, baseline, proposal).int_at("id")
 }
+
+// The cost, winners, losers and unchanged households in one row of a publication.
+fn figures(shown: Reply, row: Str) -> Text {
+  ["cost", "winners", "losers", "unchanged"]
+    .map(figure => shown.json_at("tables.{row}.{figure}"))
+    .join(" ")
+}
+
+fn tenth(shown: Reply, number: Int) -> Text { figures(shown, "by_tenth.{number - 1}") }
+
+fn published_rise(from: Int, credits: Str = "[]") -> Reply {
+  (ann, vic) = (add_user("ann", :analyst), add_user("vic", :adviser))
+  vic.get("/publications/{publish(ann, compare_rise(ann, from, credits)).int_at("id")}")
+}
+
+const all_withheld: Str = "null null null null"
+const all_unchanged: Str = "0.0000 0.00 0.00 2000.00"
+
+test "a tenth's cost of 0 doesn't give away the top tenth's 3 unchanged households" {
+  with_server(() => {
+    shown = published_rise(183_000)
+    for row in ["total", "by_family_type.0", "by_region.1"] {
+      expect figures(shown, row) == "-1530000.0000 0.00 1700.00 18300.00"
+    }
+
+    for number in 2..=9 { expect tenth(shown, number) == all_unchanged }
+    expect tenth(shown, 1) == all_withheld and tenth(shown, 10) == all_withheld
+
+    unpublished = admin().get("/comparisons/1/tables")
+    expect unpublished.json_at("by_tenth.0.cost") == "0.0000"
+    expect unpublished.json_at("by_tenth.9.cost") == "-1530000.0000"
+  })
+}
+
+test "a tenth whose counts are shown keeps its cost, while others lose theirs" {
+  with_server(() => {
+    shown = published_rise(163_000)
+    expect tenth(shown, 1) == all_withheld and tenth(shown, 9) == all_withheld
+    for number in 2..=8 { expect tenth(shown, number) == all_unchanged }
+    expect tenth(shown, 10) == "-5500000.0000 0.00 2000.00 0.00"
+    expect figures(shown, "total") == "-7030000.0000 0.00 3700.00 16300.00"
+  })
+}
+
+test "tenths whose counts are withheld keep their costs, if incomes change in each" {
+  credit: Str =
+    `[{"name":"Low","per":"household","amount":1000,"threshold":10000,"abatement_rate":1}]`
+  with_server(() => {
+    shown = published_rise(183_000, credit)
+    expect tenth(shown, 1) == "1000000.0000 null null null"
+    expect tenth(shown, 10) == "-1530000.0000 null null null"
+    expect figures(shown, "total") == "-530000.0000 1000.00 1700.00 17300.00"
+  })
+}
+
+test "a rise that takes in exactly the top tenth withholds nothing of any tenth" {
+  with_server(() => {
+    shown = published_rise(180_000)
+    for number in 1..=9 { expect tenth(shown, number) == all_unchanged }
+    expect tenth(shown, 10) == "-2100000.0000 0.00 2000.00 0.00"
+  })
+}
+
+// ## Queries
 
 fn is_refused_for(reply: Reply, field: Str) -> Bool {
   reply.status() == 400 and reply.text_at("field") == field
