@@ -73,6 +73,41 @@ spec fn hide_each_other(
   )
 }
 
+spec fn is_unaffected(tally: Tally) -> Bool { tally.winners.sample + tally.losers.sample == 0 }
+
+// Whether a reader can tell that nobody's income changes in this group. Either its cost is shown,
+// or the withheld costs leave a remainder that nobody is behind.
+spec fn is_seen_unaffected(rows: [PublishedRow], tallies: [Tally], at: Int) -> Bool {
+  0 <= at < min(rows.size, tallies.size)
+    and is_unaffected(tallies[at])
+    and (rows[at].shows(:cost)
+      or withheld(rows, tallies, :cost, :sample_winners)
+          + withheld(rows, tallies, :cost, :sample_losers)
+        == 0)
+}
+
+// The sum of a measure over the tenths whose counts a reader can't fill in. Everyone knows a
+// tenth's size, so they can fill in one that's seen to be unaffected.
+spec fn unknown(rows: [PublishedRow], tenths: [Tally], measure: Measure) -> Int {
+  range_list(0, min(rows.size, tenths.size)).sum(at => {
+    if rows[at].shows(:counts) or is_seen_unaffected(rows, tenths, at) {
+      0
+    } else {
+      tenths[at].amount(measure)
+    }
+  })
+}
+
+spec fn hide_each_other_as_tenths(rows: [PublishedRow], tenths: [Tally], least: Int) -> Bool {
+  not withholding.singles_out(
+    unknown(rows, tenths, :sample_winners),
+    unknown(rows, tenths, :sample_losers),
+    unknown(rows, tenths, :sample_unchanged),
+    :counts,
+    least,
+  )
+}
+
 // Whether every row that's large enough shows this figure, but for those that are needed as covers.
 spec fn shows_enough(
   rows: [PublishedRow],
@@ -116,6 +151,11 @@ pub fn for_advisers(tables: Tables, least: MinSample) -> PublishedTables {
         and hide_each_other(result.by_family_type, tables.by_family_type, figure, least)
         and hide_each_other(result.by_region, tables.by_region, figure, least)
     }
+  }
+
+  // So does subtracting each tenth that's seen to be unaffected as well.
+  claim if result.total.shows(:counts) {
+    hide_each_other_as_tenths(result.by_tenth, tables.by_tenth, least)
   }
 
   // Nothing is withheld without a reason.
