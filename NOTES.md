@@ -11,11 +11,6 @@ SPEC.md is a brief, so these were decided without the owner.
 - **Must it be impossible to work out a withheld cell?** Today it isn't. A small cell is left out, and
   so is a row that covers it in its own table. That's all, since the households are invented. It
   wouldn't do for real ones. These all work, with each household weighted 100:
-  - *From a tenth's known size.* Of 200 households, the richest 17 lose, so 3 in the top tenth are
-    unchanged. Its counts are withheld, and the first tenth's cover them. But the first shows a cost of
-    0, and holds a tenth of the population. So the cell is the total's 18,300 unchanged, less 2,000 for
-    each of the other nine. That needs only one table. With uneven weights, it can be off by as much as
-    the heaviest.
   - *From two publications.* Northland's 2 households are covered by Waikato's 10. Under another
     proposal the total's counts are withheld, so Waikato's are shown. Its size then gives Northland's
     winners in the first.
@@ -42,8 +37,9 @@ SPEC.md is a brief, so these were decided without the owner.
 4. Weighted winners, losers and unchanged households add up exactly to the population. Its saved totals
    are those of its households, and a comparison has one outcome for each of them.
 5. Every breakdown gives the same total cost.
-6. An adviser is never sent a cell that's based on too few sample households. Subtracting a table's
-   shown rows from its total leaves a figure that comes from either none or enough of them.
+6. An adviser is never sent a cell that's based on too few sample households, and can't get one by
+   subtracting a table's other rows from its total, even by counting a tenth where nobody's income
+   changes as a tenth of the population, all unchanged. A remainder of zero is the one exception.
 7. Advisers see published tables, and nothing else.
 8. A token that's been replaced or revoked does nothing more, even in a request that's still being sent.
    A request that the database has already begun may finish.
@@ -66,6 +62,8 @@ SPEC.md is a brief, so these were decided without the owner.
   sample households is withheld too.
 - If subtracting from a total would expose a few households, the smallest row that covers them is also
   withheld. Winners, losers and unchanged households may each need such a row.
+- Then, in the table by tenth, if any row whose counts are withheld has no sample household whose income
+  changes, every row whose counts are withheld has its cost withheld too. An empty tenth is such a row.
 - The limits are 50,000 households and 64 MiB for a population, 20 people in a household, 50 bands and
   20 credits in a scheme, $1 billion for an income or a threshold, $1 million for a credit, and 10
   million for a weight.

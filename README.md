@@ -108,10 +108,13 @@ The advisers' tables:
 - Each figure is the true one, for a group with enough sample households, and comes from either none or
   enough of them.
 - Subtracting one breakdown's shown rows from a shown total never leaves a figure that comes from just
-  a few sample households. That doesn't make a withheld figure secret. An adviser can sometimes work one
-  out from a tenth's known size, another breakdown or another publication, as NOTES.md shows.
-- The total is shown whenever it's large enough. So is each row, except that one more may be withheld
-  to cover a cost, and one for each of the three counts that needs covering.
+  a few sample households. For the counts by tenth, that holds even if the adviser also subtracts each
+  tenth where nobody's income changes, having seen its cost of 0 or that nobody is behind the withheld
+  costs. That doesn't make a withheld figure secret, as NOTES.md shows.
+- If a tenth where nobody's income changes has its counts withheld, no tenth shows a cost without its
+  counts.
+- The total is shown whenever it's large enough. So is each row, except for those tenths' costs, and
+  that one more may be withheld to cover a cost, and one for each of the three counts that needs it.
 - Changing only withheld figures changes nothing that's published. Which rows are withheld does depend
   on their numbers of sample households.
 

@@ -108,8 +108,26 @@ spec fn hide_each_other_as_tenths(rows: [PublishedRow], tenths: [Tally], least: 
   )
 }
 
-// Whether every row that's large enough shows this figure, but for those that are needed as covers.
+// Whether this is the cost of a tenth whose counts are withheld, along with an unaffected tenth's.
+spec fn goes_with_counts(
+  breakdown: Breakdown,
+  rows: [PublishedRow],
+  tallies: [Tally],
+  figure: Figure,
+  row: PublishedRow,
+) -> Bool {
+  breakdown == :tenth
+    and figure == :cost
+    and not row.shows(:counts)
+    and any at in 0..min(rows.size, tallies.size) {
+      not rows[at].shows(:counts) and is_unaffected(tallies[at])
+    }
+}
+
+// Whether every row that's large enough shows this figure, but for those that are needed as covers,
+// and for a cost that goes with its counts.
 spec fn shows_enough(
+  breakdown: Breakdown,
   rows: [PublishedRow],
   tallies: [Tally],
   total: Tally,
@@ -122,8 +140,11 @@ spec fn shows_enough(
     figure,
     least,
   )
-  rows.count(row => row.shows(figure))
-    >= tallies.count(tally => is_well_based(tally, figure, least)) - covers
+  range_list(0, min(rows.size, tallies.size)).count(at => {
+    is_well_based(tallies[at], figure, least)
+      and not rows[at].shows(figure)
+      and not goes_with_counts(breakdown, rows, tallies, figure, rows[at])
+  }) <= covers
 }
 
 spec fn are_named_for(rows: [PublishedRow], breakdown: Breakdown) -> Bool {
@@ -153,17 +174,24 @@ pub fn for_advisers(tables: Tables, least: MinSample) -> PublishedTables {
     }
   }
 
-  // So does subtracting each tenth that's seen to be unaffected as well.
+  // That holds even if each tenth that's seen to be unaffected is subtracted too.
   claim if result.total.shows(:counts) {
     hide_each_other_as_tenths(result.by_tenth, tables.by_tenth, least)
+  }
+
+  // If an unaffected tenth's counts are withheld, no tenth shows a cost without its counts.
+  claim every row in result.by_tenth {
+    if goes_with_counts(:tenth, result.by_tenth, tables.by_tenth, :cost, row) { row.cost is none }
   }
 
   // Nothing is withheld without a reason.
   claim every figure: Figure {
     result.total.shows(figure) == is_well_based(tables.total, figure, least)
-      and shows_enough(result.by_tenth, tables.by_tenth, tables.total, figure, least)
-      and shows_enough(result.by_family_type, tables.by_family_type, tables.total, figure, least)
-      and shows_enough(result.by_region, tables.by_region, tables.total, figure, least)
+      and shows_enough(:tenth, result.by_tenth, tables.by_tenth, tables.total, figure, least)
+      and shows_enough(
+        :family_type, result.by_family_type, tables.by_family_type, tables.total, figure, least,
+      )
+      and shows_enough(:region, result.by_region, tables.by_region, tables.total, figure, least)
   }
 
   PublishedTables {
@@ -189,30 +217,43 @@ fn published_rows(
   proved require rows.size == breakdown.row_count() and tallies.adds_up(rows, total)
   claim never panics
   claim are_named_for(result, breakdown) and are_safe(result, rows, least)
-  claim every figure: Figure { shows_enough(result, rows, total, figure, least) }
+  claim every figure: Figure { shows_enough(breakdown, result, rows, total, figure, least) }
   claim every figure: Figure {
     if is_well_based(total, figure, least) { hide_each_other(result, rows, figure, least) }
   }
 
+  claim every row in result {
+    if goes_with_counts(breakdown, result, rows, :cost, row) { row.cost is none }
+  }
+
+  claim if breakdown == :tenth and is_well_based(total, :counts, least) {
+    hide_each_other_as_tenths(result, rows, least)
+  }
+
   groups = breakdown.groups()
   samples = rows.map(row => Sample.of(row))
-  costs = withholding.shown_rows(samples, Sample.of(total), :cost, least)
   counts = withholding.shown_rows(samples, Sample.of(total), :counts, least)
+  costs = if breakdown is :tenth {
+    withholding.shown_tenth_costs(samples, Sample.of(total), counts, least)
+  } else {
+    withholding.shown_rows(samples, Sample.of(total), :cost, least)
+  }
+
   found = List.filled_by(rows.size, at => {
     published_row(groups[at], rows[at], costs[at] is not none, counts[at] is not none)
   })
 
   proof subtracting_leaves_the_withheld(found, rows, total, costs, :cost)
   proof subtracting_leaves_the_withheld(found, rows, total, counts, :counts)
-  prove found.count(row => row.shows(:cost)) == costs.count(row => row is not none)
-  prove found.count(row => row.shows(:counts)) == counts.count(row => row is not none)
-  prove every figure: Figure {
-    samples.count(row => row.supports(figure, least))
-      == rows.count(row => is_well_based(row, figure, least))
+  spec usual_costs = withholding.shown_rows(samples, Sample.of(total), :cost, least)
+  proof little_more_is_withheld(breakdown, found, rows, total, usual_costs, :cost, least)
+  proof little_more_is_withheld(breakdown, found, rows, total, counts, :counts, least)
+  prove if breakdown == :tenth and is_well_based(total, :counts, least) {
+    hide_each_other_as_tenths(found, rows, least)
+  } by {
+    known_sizes_give_nothing_away(found, rows, least)
   }
 
-  prove shows_enough(found, rows, total, :cost, least)
-  prove shows_enough(found, rows, total, :counts, least)
   found
 }
 

@@ -222,6 +222,49 @@ pub fn shown_rows(
   }
 }
 
+// Everyone knows a tenth's size, so a cost of 0 would give away the counts of one in which nobody's
+// income changes, and subtraction would give the others'. If there's such a tenth among those whose
+// counts are withheld, all their costs are withheld too, since one alone could be subtracted back.
+pub fn shown_tenth_costs(
+  tenths: [Sample],
+  total: Sample,
+  counts: [Sample?],
+  least: MinSample,
+) -> List<Sample?> {
+  proved require add_up(tenths, total) and counts.size == tenths.size
+  claim never panics
+  claim terminates
+  spec usual = shown_rows(tenths, total, :cost, least)
+  spec would_tell = any at in 0..tenths.size {
+    counts[at] is none and tenths[at].winners + tenths[at].losers == 0
+  }
+
+  claim result.size == tenths.size
+  claim every at in 0..tenths.size {
+    result[at] == if would_tell and counts[at] is none { none } else { usual[at] }
+  }
+
+  claim if total.supports(:cost, least) { exposures_left(result, total, :cost, least) == 0 }
+
+  var costs = shown_rows(tenths, total, :cost, least)
+  if not any at in 0..tenths.size { counts[at] is none and tenths[at].count(:changed) == 0 } {
+    return costs
+  }
+
+  for at, row in counts {
+    invariant costs.size == tenths.size and every other in 0..tenths.size {
+      costs[other] == if other < at and counts[other] is none { none } else { usual[other] }
+    }
+
+    invariant if total.supports(:cost, least) { exposures_left(costs, total, :cost, least) == 0 }
+
+    proof withholding_more_exposes_nothing(costs, at, total, least)
+    if row is none { costs[at] = none }
+  }
+
+  costs
+}
+
 // The position of the smallest shown row that has any households of this kind.
 fn smallest_cover(shown: [Sample?], basis: Basis) -> Int {
   proved require shown.sum(row => shown_sample(row, basis)) > 0

@@ -55,6 +55,27 @@ test "no cover is needed when the total is withheld" {
   expect pattern([(20, 1, 0), (20, 0, 0)], :counts) == "-+"
 }
 
+// The same, for the costs in a table by tenth.
+fn tenth_costs(samples: [Group], least: MinSample = 10) -> Text {
+  rows = samples.map(sample => total_of([sample]))
+  counts = shown_rows(rows, total_of(samples), :counts, least)
+  shown_tenth_costs(rows, total_of(samples), counts, least)
+    .map(row => if row is none { "-" } else { "+" })
+    .join("")
+}
+
+test "an unaffected tenth that covers another's counts withholds both their costs" {
+  expect tenth_costs([(0, 0, 20), (0, 0, 20), (0, 17, 3)]) == "-+-"
+  expect tenth_costs([(10, 0, 10), (0, 0, 20), (0, 17, 3)]) == "+++"
+}
+
+test "so does a tenth that's small or empty, even if the total's counts are withheld" {
+  expect tenth_costs([(0, 0, 0), (15, 0, 0), (20, 0, 0), (0, 17, 3)]) == "-++-"
+
+  // The second covers the small one's cost, as it would in any table.
+  expect tenth_costs([(0, 0, 4), (15, 0, 0), (20, 0, 0), (0, 17, 3)]) == "--+-"
+}
+
 test "little is withheld besides the rows that are too small" (
   samples: List<Group>,
   figure: Figure,

@@ -51,7 +51,22 @@ proof fn rows_agree(
 
   claim published_rows(breakdown, others, other_total, least) == shown
 
-  prove identical(rows.map(row => Sample.of(row)), others.map(row => Sample.of(row)))
+  spec samples = rows.map(row => Sample.of(row))
+  spec other_samples = others.map(row => Sample.of(row))
+  prove identical(samples, other_samples)
+  spec counts = withholding.shown_rows(samples, Sample.of(total), :counts, least)
+  spec other_counts = withholding.shown_rows(other_samples, Sample.of(other_total), :counts, least)
+  prove identical(counts, other_counts)
+  prove identical(
+    withholding.shown_rows(samples, Sample.of(total), :cost, least),
+    withholding.shown_rows(other_samples, Sample.of(other_total), :cost, least),
+  )
+  prove identical(
+    withholding.shown_tenth_costs(samples, Sample.of(total), counts, least),
+    withholding.shown_tenth_costs(other_samples, Sample.of(other_total), other_counts, least),
+  )
+  spec other_shown = published_rows(breakdown, others, other_total, least)
+  prove every at in 0..shown.size { other_shown[at] == shown[at] }
 }
 
 proof fn subtracting_leaves_the_withheld(
@@ -74,4 +89,62 @@ proof fn subtracting_leaves_the_withheld(
     == withheld(rows, groups, figure, :sample_losers)
   claim withholding.left_over(shown, whole, :unchanged)
     == withheld(rows, groups, figure, :sample_unchanged)
+}
+
+// `usual` is what `shown_rows` chose for this figure.
+proof fn little_more_is_withheld(
+  breakdown: Breakdown,
+  rows: [PublishedRow],
+  groups: [Tally],
+  total: Tally,
+  usual: [Sample?],
+  figure: Figure,
+  least: MinSample,
+) {
+  spec samples = groups.map(group => Sample.of(group))
+
+  require rows.size == groups.size == usual.size
+  require every at, row in rows {
+    row.shows(figure)
+        == (usual[at] is not none and not goes_with_counts(breakdown, rows, groups, figure, row))
+      and if usual[at] is not none { is_well_based(groups[at], figure, least) }
+  }
+
+  require usual.count(row => row is not none)
+    >= samples.count(row => row.supports(figure, least))
+      - withholding.covers_allowed(samples, Sample.of(total), figure, least)
+
+  claim shows_enough(breakdown, rows, groups, total, figure, least)
+
+  prove samples.count(row => row.supports(figure, least))
+    == range_list(0, rows.size).count(at => is_well_based(groups[at], figure, least))
+  prove usual.count(row => row is not none)
+    == range_list(0, rows.size).count(at => usual[at] is not none)
+}
+
+proof fn known_sizes_give_nothing_away(rows: [PublishedRow], tenths: [Tally], least: MinSample) {
+  require rows.size == tenths.size and hide_each_other(rows, tenths, :counts, least)
+  require every row in rows {
+    if goes_with_counts(:tenth, rows, tenths, :cost, row) { row.cost is none }
+  }
+
+  claim hide_each_other_as_tenths(rows, tenths, least)
+
+  if every at in 0..rows.size {
+    rows[at].shows(:counts) or not is_seen_unaffected(rows, tenths, at)
+  } {
+    prove every measure: Measure {
+      unknown(rows, tenths, measure) == withheld(rows, tenths, :counts, measure)
+    }
+  } else {
+    // Only a remainder of zero shows that one is unaffected, and then all of them are.
+    prove every at in 0..rows.size { rows[at].shows(:counts) or not rows[at].shows(:cost) }
+    prove withheld(rows, tenths, :cost, :sample_winners) == 0
+      and withheld(rows, tenths, :cost, :sample_losers) == 0
+    prove every at in 0..rows.size {
+      rows[at].shows(:counts) or is_seen_unaffected(rows, tenths, at)
+    }
+
+    prove every measure: Measure { unknown(rows, tenths, measure) == 0 }
+  }
 }

@@ -22,3 +22,18 @@ proof fn cover_ends_an_exposure(
   claim exposures_left(shown.with_item_at(at, none), total, figure, least)
     < exposures_left(shown, total, figure, least)
 }
+
+// For the same reason, any other row can be withheld once nothing is exposed.
+proof fn withholding_more_exposes_nothing(
+  shown: [Sample?],
+  at: Int,
+  total: Sample,
+  least: MinSample,
+) {
+  require 0 <= at < shown.size and if shown[at] is some(row) { row.supports(:cost, least) }
+  require left_over(shown, total, :winners) >= 0,
+    left_over(shown, total, :losers) >= 0,
+    left_over(shown, total, :unchanged) >= 0
+  claim exposures_left(shown.with_item_at(at, none), total, :cost, least)
+    <= exposures_left(shown, total, :cost, least)
+}
