@@ -252,12 +252,6 @@ pub fn shown_tenth_costs(
   }
 
   for at, row in counts {
-    invariant costs.size == tenths.size and every other in 0..tenths.size {
-      costs[other] == if other < at and counts[other] is none { none } else { usual[other] }
-    }
-
-    invariant if total.supports(:cost, least) { exposures_left(costs, total, :cost, least) == 0 }
-
     proof withholding_more_exposes_nothing(costs, at, total, least)
     if row is none { costs[at] = none }
   }

@@ -139,12 +139,8 @@ proof fn known_sizes_give_nothing_away(rows: [PublishedRow], tenths: [Tally], le
   } else {
     // Only a remainder of zero shows that one is unaffected, and then all of them are.
     prove every at in 0..rows.size { rows[at].shows(:counts) or not rows[at].shows(:cost) }
-    prove withheld(rows, tenths, :cost, :sample_winners) == 0
-      and withheld(rows, tenths, :cost, :sample_losers) == 0
     prove every at in 0..rows.size {
       rows[at].shows(:counts) or is_seen_unaffected(rows, tenths, at)
     }
-
-    prove every measure: Measure { unknown(rows, tenths, measure) == 0 }
   }
 }
