@@ -80,6 +80,21 @@ filter. Case matters, and a 401 or a 403 comes first. An empty `after` means the
 - Family types are `single`, `couple`, `sole_parent`, `couple_with_children` and `other`. Regions are
   New Zealand's sixteen, written as `auckland`, `hawkes_bay` or `manawatu_whanganui`.
 
+## What an adviser can still work out
+Withholding doesn't make a figure secret, so it suits invented households and wouldn't do for real ones.
+An adviser can sometimes work one out:
+- **From two breakdowns.** If the only couples are the 10 households in Waikato, and those cover
+  Northland's 2, the row for couples uncovers Northland's cost.
+- **From two publications.** Waikato may cover Northland in one, and be shown in another. Its size then
+  gives Northland's winners in the first.
+- **From a remainder of zero.** If the withheld rows have no losers between them, none of them has any.
+  With no unchanged households either, every household in a tiny group is known to win.
+- **From knowing whom a proposal affects.** Someone who knows that a top-rate rise can't touch the first
+  tenth can count it as all unchanged, even though its figures are withheld.
+
+A publication never changes. So one that was made under a lower `MIN_SAMPLE`, or before tenths' costs
+were withheld with their counts, shows what it did then until an analyst withdraws it.
+
 ## What's proved and what's tested
 ### Proved
 These hold for every input to the functions in src/model.
@@ -110,7 +125,7 @@ The advisers' tables:
 - Subtracting one breakdown's shown rows from a shown total never leaves a figure that comes from just
   a few sample households. For the counts by tenth, that holds even if the adviser also subtracts each
   tenth where nobody's income changes, having seen its cost of 0 or that nobody is behind the withheld
-  costs. That doesn't make a withheld figure secret, as NOTES.md shows.
+  costs. That doesn't make a withheld figure secret, as the section above says.
 - If a tenth where nobody's income changes has its counts withheld, no tenth shows a cost without its
   counts.
 - The total is shown whenever it's large enough. So is each row, except for those tenths' costs, and
