@@ -160,6 +160,29 @@ def check_largest_request(analyst):
     call(analyst, "DELETE", f"/populations/{sources['population_id']}")
 
 
+def check_top_rate_rise(analyst, adviser):
+    """All of the top tenth lose but three, and nobody else's income changes."""
+    add = lambda path, body: call(analyst, "POST", path, body)["id"]
+    households = [{"reference": f"h{number}", "weight": 100, "region": "otago", "family_type": "single",
+                   "people": [{"age": 40, "income": 10 * number}]} for number in range(1, 50_001)]
+    population = {"name": "Singles", "households": households}
+    try:
+        add("/populations?region=otago", population)
+    except AssertionError as refusal:
+        assert " 400 " in str(refusal) and '"field":"region"' in str(refusal), refusal
+    else:
+        raise AssertionError("a population was loaded with its query ignored")
+
+    sources = {"population_id": add("/populations", population),
+               "baseline_id": add("/schemes", scheme([(0, 0.2)], [])),
+               "proposal_id": add("/schemes", scheme([(0, 0.2), (450_030, 0.3)], []))}
+    publication = add(f"/comparisons/{add('/comparisons', sources)}/publication", {"title": "A rise"})
+    tables = call(adviser, "GET", f"/publications/{publication}")["tables"]
+    assert tables["total"]["unchanged"] == 4_500_300
+    shown = [(row["cost"], row["unchanged"]) for row in tables["by_tenth"]]
+    assert shown == [(None, None)] + [(0, 500_000)] * 8 + [(None, None)], shown
+
+
 def check_realistic_population(analyst, adviser):
     add = lambda path, body: call(analyst, "POST", path, body)["id"]
     households = [invent(number) for number in range(50_000)]
@@ -200,6 +223,7 @@ try:
             time.sleep(0.1)
     analyst, adviser = sign_up("analyst"), sign_up("adviser")
     check_realistic_population(analyst, adviser)
+    check_top_rate_rise(analyst, adviser)
     check_largest_request(analyst)
 finally:
     server.terminate()
