@@ -1,11 +1,14 @@
 # Notes
 
 ## Open questions
-None.
+- May a later credit share the name that an `abates_after` gives? The ticket says that the name "must
+  match exactly one of the scheme's credits, earlier in its list". That's read as one in the whole
+  scheme, so it's refused, and the credit with the `abates_after` is at fault. Allowing it later would
+  break no saved scheme.
 
 ## What must always hold
 1. Each person pays each band's rate on just the part of their income that's in that band.
-2. A credit never grows as income rises, and never turns into a charge.
+2. A credit never grows as income rises, and never turns into a charge. More hours may qualify for one.
 3. A household keeps its baseline income tenth under every proposal, and is never in a higher tenth
    than a richer one.
 4. Weighted winners, losers and unchanged households add up exactly to the population. Its saved totals
@@ -18,6 +21,12 @@ None.
 8. A token that's been replaced or revoked does nothing more, even in a request that's still being sent.
    A request that the database has already begun may finish.
 9. No request succeeds with part of its query ignored, except at `/healthz`.
+10. A chain never takes back more than its first credit's rate on the income over its threshold, and no
+    credit shrinks while an earlier one in its chain still pays.
+11. For any group, the costing's rise in credits less its rise in tax is exactly its `cost`, and the cost
+    in that group's tables.
+12. A scheme with no conditions, `first_amount` or `abates_after` gives the figures that it did before
+    those were added.
 
 ## Other rules
 - Analysts are one team, and any of them may read, publish, withdraw or delete anything.
@@ -27,8 +36,13 @@ None.
 - A household's reference is unique in its population. Its family type has to fit its numbers of adults
   and children, except that `other` fits any.
 - An income may be negative. That pays no tax, and lowers the household's income for credits and ranking.
-- A credit that exceeds the tax owed is paid out in full. Each credit shrinks by itself, so several
-  together can take back more than a dollar of each extra dollar.
+- A credit that exceeds the tax owed is paid out in full. Each chain, and each credit that's in none,
+  shrinks by itself, so several together can take back more than a dollar of each extra dollar.
+- A credit's ages don't limit whose hours or income it looks at. A child's hours never count.
+- A `first_amount` may be less than `amount`, and `family_types` may repeat a type. A null for `hours`,
+  or for a credit's optional field, is the same as leaving it out.
+- A credit that follows one that's per `adult` is the one at fault. If a scheme's name or bands are
+  faulty too, `field` may name those in place of a credit.
 - Each tenth holds a tenth of the weighted households, and not of the people.
 - A group that's drilled into keeps the whole population's tenths.
 - A query that gives a value with no name, as in `?=otago`, gets 400 with no `field`.
@@ -50,5 +64,6 @@ None.
   20 credits in a scheme, $1 billion for an income or a threshold, $1 million for a credit, and 10
   million for a weight.
 - A comparison whose weighted gains and losses together pass $100 trillion gets 422.
+- A costing's limit applies to the group that's asked for, so a smaller group may still be costed.
 - Account 1's only token is `ADMIN_TOKEN`, which ends when that setting is changed. Asking to replace or
   revoke it gets 409.
