@@ -464,7 +464,8 @@ test "a household's working shows each person's tax and each credit" {
     detail = ann.get("/comparisons/{id}/working?reference=..%2Fa%3Bb")
     expect column(detail, "baseline.people", "tax").starts_with("22000.00 2000.00 0.00")
     expect column(detail, "proposal.people", "tax").starts_with("23000.00 2000.00 0.00")
-    expect detail.json_at("proposal.credits") == `[{"name":"Child","paid":5000.00}]`
+    expect detail.json_at("proposal.credits")
+      == `[{"name":"Child","full":25000.00,"abated":20000.00,"paid":5000.00}]`
     expect detail.json_at("household.baseline_income") == "96000.00"
     expect detail.json_at("household.proposed_income") == "100000.00"
     expect ann.get("/comparisons/{id}/working?reference=a").status() == 404

@@ -146,7 +146,7 @@ fn row_view(group: Str, tally: Tally) -> RowView {
 data Wanted is http.Query { reference: Text }
 
 data PersonTax { age: Int, income: Dollars, tax: Dollars }
-data CreditPaid { name: Text, paid: Dollars }
+data CreditPaid { name: Text, full: Dollars, abated: Dollars, paid: Dollars }
 data Working { people: List<PersonTax>, credits: List<CreditPaid> }
 data HouseholdDetail is Json { household: Outcome, baseline: Working, proposal: Working }
 
@@ -183,9 +183,14 @@ fn working(scheme: Scheme, members: Members) -> Working {
       income: person.income,
       tax: tax.income_tax(scheme.bands, person.income),
     }),
-    credits: scheme.credits.map(credit => CreditPaid {
-      name: credit.name,
-      paid: assessment.credit_paid(credit, members),
+    credits: scheme.credits.map(credit => {
+      payment = assessment.payment(credit, members)
+      CreditPaid {
+        name: credit.name,
+        full: payment.full,
+        abated: payment.abated(),
+        paid: payment.paid(),
+      }
     }),
   }
 }

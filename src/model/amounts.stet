@@ -30,6 +30,9 @@ pub type HouseholdIncome = Dollars where -20_000_000_000 <= it <= 20_000_000_000
 // The most that one credit can pay a household is its largest amount for each person.
 pub type CreditPaid = Dollars where 0 <= it <= 20_000_000
 
+// What a credit's rate on a household's income comes to, which may be more than the credit has.
+pub type Owed = Dollars where 0 <= it <= 20_000_000_000
+
 // A household's income after tax and credits, of which there are at most 20.
 pub type NetIncome = Dollars where -20_000_000_000 <= it <= 20_400_000_000
 

@@ -1,18 +1,30 @@
 // Applies a scheme to one household.
-import ./amounts { CreditPaid, Dollars, NetIncome }
+import ./amounts { Dollars, NetIncome }
 import ./household { Members, Person }
-import ./tax { Credit, Scheme }
+import ./tax { Credit, Payment, Scheme }
 
 spec fn gross_cents(people: [Person]) -> Int { people.sum(person => person.income.units) }
 
+spec fn full_cents(credit: Credit, people: [Person]) -> Int {
+  credit.cents_in_full(match credit.per {
+    :adult => people.count(person => person.age >= 18)
+    :child => people.count(person => person.age < 18)
+    :household => 1
+  })
+}
+
 spec fn credit_cents(credit: Credit, people: [Person]) -> Int {
-  match credit.per {
-    :adult => people.sum(person => {
-      if person.age >= 18 { credit.cents_due(1, person.income.units) } else { 0 }
-    })
-    :child => credit.cents_due(people.count(person => person.age < 18), gross_cents(people))
-    :household => credit.cents_due(1, gross_cents(people))
+  if credit.per != :adult {
+    return max(full_cents(credit, people) - credit.cents_owed(gross_cents(people)), 0)
   }
+
+  people.sum(person => {
+    if person.age >= 18 {
+      max(credit.amount.units - credit.cents_owed(person.income.units), 0)
+    } else {
+      0
+    }
+  })
 }
 
 pub spec fn net_cents(scheme: Scheme, people: [Person]) -> Int {
@@ -23,19 +35,23 @@ pub spec fn net_cents(scheme: Scheme, people: [Person]) -> Int {
 }
 
 // What one credit pays a household. Its children's amounts shrink together, and not one by one.
-pub fn credit_paid(credit: Credit, members: Members) -> CreditPaid {
+pub fn payment(credit: Credit, members: Members) -> Payment {
   claim never panics
-  claim result.units == credit_cents(credit, members.people)
+  claim result.full.units == full_cents(credit, members.people)
+  claim result.paid().units == credit_cents(credit, members.people)
 
   // It's never a charge, and nobody is paid for twice.
-  claim 0 <= result.units <= credit.amount.units * members.people.size
+  claim 0 <= result.paid().units <= result.full.units <= credit.amount.units * members.people.size
 
   match credit.per {
-    :adult => members.people.sum(person => {
-      if person.is_adult() { credit.paid(1, person.income) } else { 0 }
-    })
-    :child => credit.paid(members.children(), members.income())
-    :household => credit.paid(1, members.income())
+    :adult => Payment {
+      full: credit.full(members.adults()),
+      owed: members.people.sum(person => {
+        if person.is_adult() { min(Dollars(credit.amount), credit.owed(person.income)) } else { 0 }
+      }),
+    }
+    :child => Payment { full: credit.full(members.children()), owed: credit.owed(members.income()) }
+    :household => Payment { full: credit.full(1), owed: credit.owed(members.income()) }
   }
 }
 
@@ -46,7 +62,7 @@ pub proof fn no_raise_grows_a_credit(credit: Credit, before: Members, after: Mem
     after.people[at].age == person.age and after.people[at].income >= person.income
   }
 
-  claim credit_paid(credit, after) <= credit_paid(credit, before)
+  claim payment(credit, after).paid() <= payment(credit, before).paid()
 }
 
 // The household's income after tax and credits. Each person is taxed on their own income.
@@ -59,6 +75,6 @@ pub fn net_income(scheme: Scheme, members: Members) -> NetIncome {
   claim result.units >= members.people.sum(person => min(person.income.units, 0))
 
   taxes = members.people.sum(person => tax.income_tax(scheme.bands, person.income))
-  credits = scheme.credits.sum(credit => Dollars(credit_paid(credit, members)))
+  credits = scheme.credits.sum(credit => Dollars(payment(credit, members).paid()))
   members.income() - taxes + credits
 }

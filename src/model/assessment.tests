@@ -14,10 +14,18 @@ fn credit_per(per: Recipient) -> Credit {
   Credit { name: "credit", per, amount: 4_000, threshold: 50_000, abatement_rate: 0.1 }
 }
 
+fn credit_paid(credit: Credit, members: Members) -> Dollars { payment(credit, members).paid() }
+
 test "an adult's credit shrinks with their own income, and the others with the household's" {
   expect credit_paid(credit_per(:adult), parents_and_two_children) == 3_000 + 4_000
   expect credit_paid(credit_per(:child), parents_and_two_children) == 2 * 4_000 - 3_200
   expect credit_paid(credit_per(:household), parents_and_two_children) == 4_000 - 3_200
+}
+
+test "an adult who earns a lot loses only their own share" {
+  members = Members { people: [Person { age: 30, income: 500_000 }, Person { age: 30 }] }
+  found = payment(credit_per(:adult), members)
+  expect found.full == 8_000 and found.abated() == 4_000 and found.paid() == 4_000
 }
 
 const two_bands = Scheme {

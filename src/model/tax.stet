@@ -1,6 +1,8 @@
 // Tax bands and credits, and what they come to at a given income.
 import json { Json }
-import ./amounts { Dollars, Headcount, HouseholdIncome, Income, Rate, Threshold, whole_rate }
+import ./amounts {
+  CreditPaid, Dollars, Headcount, HouseholdIncome, Income, Owed, Rate, Threshold, whole_rate,
+}
 
 // A band runs up to where the next one begins, and the last has no top.
 pub data Band is Json { from: Threshold, rate: Rate }
@@ -87,21 +89,32 @@ proof fn extra_tax_is_bounded(bands: Bands, count: Int, lower: Int, higher: Int)
   if count > 0 { extra_tax_is_bounded(bands, count - 1, lower, higher) }
 }
 
-pub spec fn Credit.cents_due(self, recipients: Int, income_in_cents: Int) -> Int {
-  taken_back = max(income_in_cents - @threshold.units, 0) * @abatement_rate.units / whole_rate
-  max(@amount.units * recipients - taken_back, 0)
+pub spec fn Credit.cents_in_full(self, recipients: Int) -> Int { @amount.units * recipients }
+
+// What the credit comes to for this many recipients together, before it shrinks.
+pub fn Credit.full(self, recipients: Headcount) -> CreditPaid {
+  claim result.units == @cents_in_full(recipients)
+
+  @amount * recipients
 }
 
-// What the credit pays for this many recipients together. What it takes back is rounded down.
-pub fn Credit.paid(self, recipients: Headcount, income: HouseholdIncome) -> Dollars {
-  claim result.units == @cents_due(recipients, income.units)
-  claim 0 <= result.units <= @amount.units * recipients
-
-  full = @amount * recipients
-  if income <= @threshold { return full }
-  abated = Dollars.units((income - @threshold).units * @abatement_rate.units / whole_rate)
-  if abated >= full { 0 } else { full - abated }
+pub spec fn Credit.cents_owed(self, income_in_cents: Int) -> Int {
+  max(income_in_cents - @threshold.units, 0) * @abatement_rate.units / whole_rate
 }
+
+// What's to be taken back at this income, rounded down.
+pub fn Credit.owed(self, income: HouseholdIncome) -> Owed {
+  claim result.units == @cents_owed(income.units)
+
+  if income <= @threshold { return 0 }
+  Dollars.units((income - @threshold).units * @abatement_rate.units / whole_rate)
+}
+
+// A credit before it shrinks, and what's to be taken back from it.
+pub data Payment { full: CreditPaid, owed: Owed }
+
+pub fn Payment.abated(self) -> CreditPaid { min(Dollars(@full), @owed) }
+pub fn Payment.paid(self) -> CreditPaid { @full - @abated() }
 
 pub proof fn credit_never_grows(
   credit: Credit,
@@ -110,5 +123,8 @@ pub proof fn credit_never_grows(
   higher: HouseholdIncome,
 ) {
   require lower <= higher
-  claim credit.paid(recipients, higher) <= credit.paid(recipients, lower)
+
+  spec full = credit.full(recipients)
+  claim (Payment { full, owed: credit.owed(higher) }).paid()
+    <= (Payment { full, owed: credit.owed(lower) }).paid()
 }

@@ -29,6 +29,10 @@ test "splitting a band changes nobody's tax" (income: Income, rate: Rate, from: 
   expect income_tax([first, Band { from, rate }], income) == income_tax([first], income)
 }
 
+fn Credit.paid(self, recipients: Headcount, income: HouseholdIncome) -> Dollars {
+  (Payment { full: @full(recipients), owed: @owed(income) }).paid()
+}
+
 test "a credit is whole up to its threshold, and then shrinks to nothing" {
   credit = Credit {
     name: "earner",
