@@ -485,6 +485,40 @@ test "households keep their tenths under a proposal that reverses their order" {
   })
 }
 
+// ## Conditions and chains
+
+const five_households: List<Text> = [
+  `{"reference":"a","weight":100,"region":"otago","family_type":"sole_parent","people":[`
+    + `{"age":30,"income":50000,"hours":20},{"age":2},{"age":3}]}`,
+  `{"reference":"b","weight":200,"region":"auckland","family_type":"couple_with_children","people":[`
+    + `{"age":40,"income":60000,"hours":12},{"age":38,"income":20000,"hours":8},{"age":17}]}`,
+  `{"reference":"c","weight":50.5,"region":"otago","family_type":"sole_parent","people":[`
+    + `{"age":45,"income":30000,"hours":19},{"age":16,"income":4000,"hours":10}]}`,
+  `{"reference":"d","weight":300,"region":"auckland","family_type":"couple","people":[`
+    + `{"age":64,"income":46000,"hours":30},{"age":65,"income":30000,"hours":40}]}`,
+  `{"reference":"e","weight":10,"region":"auckland","family_type":"other","people":[`
+    + `{"age":50,"income":70000.03,"hours":40},{"age":25,"income":10000,"hours":29},{"age":0}]}`,
+]
+
+test "hours are shown back only if they were given, and have to be whole hours of a week" {
+  with_server(() => {
+    ann = add_user("ann", :analyst)
+    _ = add_population(ann, five_households)
+    expect ann.get("/populations/1/households").json_at("items.0.people")
+      == `[{"age":30,"income":50000.00,"hours":20},{"age":2,"income":0.00},{"age":3,"income":0.00}]`
+
+    for hours in ["169", "-1", "20.5"] {
+      reply = add_population(ann, [five_households[0].replace(":20}", ":{hours}}")])
+      expect is_refused_for(reply, "households[0].people[0].hours")
+    }
+
+    for hours in [0, 168] {
+      id = add_population(ann, [five_households[0].replace(":20}", ":{hours}}")]).int_at("id")
+      expect ann.get("/populations/{id}/households").int_at("items.0.people.0.hours") == hours
+    }
+  })
+}
+
 // ## Publications
 
 fn publish(analyst: TestClient, comparison: Int) -> Reply {

@@ -11,7 +11,7 @@ import ./api { Paging }
 import ./comparisons
 import ./model/amounts { Dollars, Weighted, WeightedDollars }
 import ./model/assessment
-import ./model/household { FamilyType, Members, Region }
+import ./model/household { FamilyType, Household, Region }
 import ./model/outcomes { Outcome, Verdict }
 import ./model/ranking { Tenth }
 import ./model/tallies { Breakdown, Tables, Tally }
@@ -171,20 +171,20 @@ fn show_household(analyst: Analyst, edit tx: Tx, id: Int, wanted: Wanted) -> Hou
 
   HouseholdDetail {
     household: outcome,
-    baseline: working(baseline, household.members),
-    proposal: working(proposal, household.members),
+    baseline: working(baseline, household),
+    proposal: working(proposal, household),
   }
 }
 
-fn working(scheme: Scheme, members: Members) -> Working {
+fn working(scheme: Scheme, household: Household) -> Working {
   Working {
-    people: members.people.map(person => PersonTax {
+    people: household.members.people.map(person => PersonTax {
       age: person.age,
       income: person.income,
       tax: tax.income_tax(scheme.bands, person.income),
     }),
     credits: scheme.credits.map(credit => {
-      payment = assessment.payment(credit, members)
+      payment = assessment.payment(credit, household)
       CreditPaid {
         name: credit.name,
         full: payment.full,

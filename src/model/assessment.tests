@@ -1,20 +1,27 @@
-import ./household { Person }
+import ./household { FamilyType, Members, People }
 import ./tax { Band, Recipient }
 
-const parents_and_two_children = Members {
-  people: [
-    Person { age: 41, income: 60_000 },
-    Person { age: 18, income: 20_000 },
-    Person { age: 17, income: 2_000 },
+fn home(people: People, family_type: FamilyType = :other) -> Household {
+  Household { reference: "a", weight: 1, region: :otago, family_type, members: Members { people } }
+}
+
+const parents_and_two_children = home(
+  [
+    Person { age: 41, income: 60_000, hours: 12 },
+    Person { age: 18, income: 20_000, hours: 8 },
+    Person { age: 17, income: 2_000, hours: 10 },
     Person { age: 3 },
   ],
-}
+  :couple_with_children,
+)
 
 fn credit_per(per: Recipient) -> Credit {
   Credit { name: "credit", per, amount: 4_000, threshold: 50_000, abatement_rate: 0.1 }
 }
 
-fn credit_paid(credit: Credit, members: Members) -> Dollars { payment(credit, members).paid() }
+fn credit_paid(credit: Credit, household: Household) -> Dollars {
+  payment(credit, household).paid()
+}
 
 test "an adult's credit shrinks with their own income, and the others with the household's" {
   expect credit_paid(credit_per(:adult), parents_and_two_children) == 3_000 + 4_000
@@ -23,9 +30,47 @@ test "an adult's credit shrinks with their own income, and the others with the h
 }
 
 test "an adult who earns a lot loses only their own share" {
-  members = Members { people: [Person { age: 30, income: 500_000 }, Person { age: 30 }] }
-  found = payment(credit_per(:adult), members)
+  couple = home([Person { age: 30, income: 500_000 }, Person { age: 30 }])
+  found = payment(credit_per(:adult), couple)
   expect found.full == 8_000 and found.abated() == 4_000 and found.paid() == 4_000
+}
+
+fn in_full(credit: Credit) -> Dollars { payment(credit, parents_and_two_children).full }
+
+test "ages are inclusive, and a household's credit pays once if anyone is of them" {
+  expect in_full(Credit { ..credit_per(:adult), min_age: 0, max_age: 41 }) == 8_000
+  expect in_full(Credit { ..credit_per(:adult), min_age: 19 }) == 4_000
+  expect in_full(Credit { ..credit_per(:child), min_age: 3, max_age: 130 }) == 8_000
+  expect in_full(Credit { ..credit_per(:child), max_age: 16 }) == 4_000
+  expect in_full(Credit { ..credit_per(:household), min_age: 17, max_age: 18 }) == 4_000
+  expect in_full(Credit { ..credit_per(:household), min_age: 4, max_age: 16 }) == 0
+}
+
+test "an adult's credit needs their own hours, and the others need all the adults' together" {
+  expect in_full(Credit { ..credit_per(:adult), min_hours: 8 }) == 8_000
+  expect in_full(Credit { ..credit_per(:adult), min_hours: 12 }) == 4_000
+  expect in_full(Credit { ..credit_per(:adult), min_hours: 13 }) == 0
+
+  shared = Credit { ..credit_per(each(:child, :household)), max_age: 3 }
+  expect in_full(Credit { ..shared, min_hours: 20 }) == 4_000
+  expect in_full(Credit { ..shared, min_hours: 21 }) == 0
+}
+
+test "other family types get nothing, and have nothing taken back" {
+  credit = credit_per(each(Recipient.all))
+  expect in_full(Credit { ..credit, family_types: [:single, :couple_with_children] })
+    == in_full(credit)
+
+  found = payment(Credit { ..credit, family_types: [:couple] }, parents_and_two_children)
+  expect found.full == 0 and found.abated() == 0 and found.paid() == 0
+}
+
+test "one child who counts gets the first amount" {
+  credit = Credit { ..credit_per(:child), first_amount: 7_000 }
+  expect in_full(credit) == 11_000
+  expect in_full(Credit { ..credit, first_amount: 0 }) == 4_000
+  expect in_full(Credit { ..credit, max_age: 3 }) == 7_000
+  expect in_full(Credit { ..credit, max_age: 2 }) == 0
 }
 
 const two_bands = Scheme {
@@ -39,27 +84,28 @@ test "each person is taxed separately, and every credit is added" {
 }
 
 test "a credit is paid out when there's no tax to reduce" {
-  expect net_income(two_bands, Members { people: [Person { age: 30 }] }) == 4_000
+  expect net_income(two_bands, home([Person { age: 30 }])) == 4_000
 }
 
 test "one person's loss doesn't lower another's tax, but it counts toward a credit" {
-  members = Members {
-    people: [Person { age: 30, income: 60_000 }, Person { age: 30, income: -10_000 }],
-  }
-
-  expect net_income(two_bands, members) == 50_000 - 8_000 + 4_000
+  couple = home([Person { age: 30, income: 60_000 }, Person { age: 30, income: -10_000 }])
+  expect net_income(two_bands, couple) == 50_000 - 8_000 + 4_000
 }
 
-test "the order of a household's people makes no difference" (scheme: Scheme, members: Members) {
-  expect net_income(scheme, members)
-    == net_income(scheme, Members { people: members.people.reversed() })
+test "the order of a household's people makes no difference" (
+  scheme: Scheme,
+  people: People,
+  family_type: FamilyType,
+) {
+  expect net_income(scheme, home(people, family_type))
+    == net_income(scheme, home(people.reversed(), family_type))
 }
 
 test "the largest incomes, losses and credits can all be totalled" {
   most = Credit { name: "most", per: :adult, amount: 1_000_000, threshold: 0, abatement_rate: 0 }
   generous = Scheme { bands: [Band { from: 0, rate: 0 }], credits: List.filled(20, most) }
-  richest = Members { people: List.filled(20, Person { age: 30, income: 1_000_000_000 }) }
-  poorest = Members { people: List.filled(20, Person { age: 30, income: -1_000_000_000 }) }
+  richest = home(List.filled(20, Person { age: 30, income: 1_000_000_000 }))
+  poorest = home(List.filled(20, Person { age: 30, income: -1_000_000_000 }))
   expect net_income(generous, richest) == 20_400_000_000
   expect net_income(Scheme { ..generous, credits: [] }, poorest) == -20_000_000_000
 }

@@ -31,9 +31,15 @@ pub FamilyType is Json
 pub FamilyType is Row
 
 pub type Age = Int where 0 <= it <= 130
-pub data Person is Json { age: Age, income: Income = 0 }
+
+// Whole paid hours a week.
+pub type Hours = Int where 0 <= it <= 168
+
+// Hours that were left out stay none, so that they aren't shown back.
+pub data Person is Json { age: Age, income: Income = 0, hours: Hours? = none }
 
 pub fn Person.is_adult(self) -> Bool { @age >= 18 }
+pub fn Person.paid_hours(self) -> Hours { @hours else 0 }
 
 pub type People = List<Person> where 1 <= it.size <= max_household_size, "must be 1 to 20 people"
 
@@ -55,6 +61,10 @@ pub data Household {
 pub fn Members.children(self) -> Headcount { @people.count(person => not person.is_adult()) }
 pub fn Members.adults(self) -> Headcount { @people.count(person => person.is_adult()) }
 pub fn Members.income(self) -> HouseholdIncome { @people.sum(person => Dollars(person.income)) }
+
+pub fn Members.adult_hours(self) -> Int {
+  @people.sum(person => if person.is_adult() { Int(person.paid_hours()) } else { 0 })
+}
 
 // Ages can't tell a couple from flatmates, so the analyst gives the type, and this checks it.
 pub fn Members.could_be(self, family_type: FamilyType) -> Bool {

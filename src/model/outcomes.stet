@@ -54,7 +54,7 @@ fn outcome(standing: Standing, tenth: Tenth, proposal: Scheme) -> Outcome {
     tenth,
     adjusted_income: standing.adjusted_income,
     baseline_income: standing.net_income,
-    proposed_income: assessment.net_income(proposal, standing.household.members),
+    proposed_income: assessment.net_income(proposal, standing.household),
   }
 }
 
@@ -82,7 +82,7 @@ spec fn Outcome.facts(self) -> Facts {
 }
 
 spec fn facts_of(household: Household, baseline: Scheme, proposal: Scheme) -> Facts {
-  baseline_cents = assessment.net_cents(baseline, household.members.people)
+  baseline_cents = assessment.net_cents(baseline, household)
   Facts {
     reference: household.reference,
     weight: household.weight,
@@ -90,7 +90,7 @@ spec fn facts_of(household: Household, baseline: Scheme, proposal: Scheme) -> Fa
     family_type: household.family_type,
     adjusted_cents: household.members.adjusted_cents(baseline_cents),
     baseline_cents,
-    proposed_cents: assessment.net_cents(proposal, household.members.people),
+    proposed_cents: assessment.net_cents(proposal, household),
   }
 }
 

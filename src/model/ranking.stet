@@ -13,7 +13,7 @@ pub data Standing { household: Household, net_income: NetIncome, adjusted_income
 pub fn standing(household: Household, baseline: Scheme) -> Standing {
   claim never panics
 
-  net_income = assessment.net_income(baseline, household.members)
+  net_income = assessment.net_income(baseline, household)
   adjusted_income = household.members.adjusted_for_size(net_income)
   Standing { household, net_income, adjusted_income }
 }
@@ -23,7 +23,7 @@ pub fn poorest_first(households: [Household], baseline: Scheme) -> List<Standing
   claim is_permutation(result, households.map(household => standing(household, baseline)))
   claim is_permutation(result.map(each => each.household), households)
   claim every each in result {
-    each.net_income.units == assessment.net_cents(baseline, each.household.members.people)
+    each.net_income.units == assessment.net_cents(baseline, each.household)
       and each.adjusted_income.units == each.household.members.adjusted_cents(each.net_income.units)
   }
 

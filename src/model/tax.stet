@@ -3,6 +3,7 @@ import json { Json }
 import ./amounts {
   CreditPaid, Dollars, Headcount, HouseholdIncome, Income, Owed, Rate, Threshold, whole_rate,
 }
+import ./household { Age, FamilyType, Hours }
 
 // A band runs up to where the next one begins, and the last has no top.
 pub data Band is Json { from: Threshold, rate: Rate }
@@ -18,12 +19,19 @@ pub type Recipient = adult | child | household
 
 pub type CreditAmount = Dollars where 0 <= it <= 1_000_000
 pub type CreditName = Text where 1 <= it.char_count() <= 100
+pub type FamilyTypes = List<FamilyType> where it.size >= 1, "must be 1 or more family types"
 
-// Pays `amount` for each recipient, less `abatement_rate` of the income that's over `threshold`.
+// Pays `amount` for each recipient who meets its conditions, less `abatement_rate` of the income
+// that's over `threshold`. A field that was left out stays none, so that it isn't shown back.
 pub data Credit is Json {
   name: CreditName,
   per: Recipient,
   amount: CreditAmount,
+  first_amount: CreditAmount? = none,
+  min_age: Age? = none,
+  max_age: Age? = none,
+  min_hours: Hours? = none,
+  family_types: FamilyTypes? = none,
   threshold: Threshold,
   abatement_rate: Rate,
 }
@@ -89,13 +97,20 @@ proof fn extra_tax_is_bounded(bands: Bands, count: Int, lower: Int, higher: Int)
   if count > 0 { extra_tax_is_bounded(bands, count - 1, lower, higher) }
 }
 
-pub spec fn Credit.cents_in_full(self, recipients: Int) -> Int { @amount.units * recipients }
+pub spec fn Credit.cents_in_full(self, recipients: Int) -> Int {
+  if recipients > 0 and @first_amount is some(first) {
+    first.units + @amount.units * (recipients - 1)
+  } else {
+    @amount.units * recipients
+  }
+}
 
 // What the credit comes to for this many recipients together, before it shrinks.
 pub fn Credit.full(self, recipients: Headcount) -> CreditPaid {
   claim result.units == @cents_in_full(recipients)
 
-  @amount * recipients
+  if recipients == 0 { return 0 }
+  (@first_amount else @amount) + @amount * (recipients - 1)
 }
 
 pub spec fn Credit.cents_owed(self, income_in_cents: Int) -> Int {
