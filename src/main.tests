@@ -519,6 +519,66 @@ test "hours are shown back only if they were given, and have to be whole hours o
   })
 }
 
+// A list of credits, each with a name, a threshold, a rate and these fields.
+fn credits_with(fields: [Str]) -> Text {
+  common = `"name":"A credit","amount":1,"threshold":0,"abatement_rate":0`
+  "[{fields.map(more => "\{{common},{more}}").join(",")}]"
+}
+
+test "conditions that make no sense are refused, and those at their limits aren't" {
+  with_server(() => {
+    ann = add_user("ann", :analyst)
+    for (fields, field) in [
+      (`"per":"child","min_age":18`, "min_age"),
+      (`"per":"adult","max_age":17`, "max_age"),
+      (`"per":"household","min_age":41,"max_age":40`, "min_age"),
+      (`"per":"household","min_age":-1`, "min_age"),
+      (`"per":"household","max_age":131`, "max_age"),
+      (`"per":"adult","min_hours":169`, "min_hours"),
+      (`"per":"adult","family_types":[]`, "family_types"),
+      (`"per":"adult","family_types":["flat"]`, "family_types[0]"),
+      (`"per":"adult","first_amount":1`, "first_amount"),
+      (`"per":"household","first_amount":1`, "first_amount"),
+      (`"per":"child","first_amount":1000000.01`, "first_amount"),
+    ] {
+      expect is_refused_for(add_scheme(ann, flat_20, credits_with([fields])), "credits[0].{field}")
+    }
+
+    expect ann.get("/schemes").int_at("items.size") == 0
+    at_limits = credits_with([
+      `"per":"child","min_age":17,"max_age":130,"first_amount":1000000`,
+      `"per":"adult","min_age":0,"max_age":18,"min_hours":168`,
+      `"per":"household","min_age":130,"max_age":130,"min_hours":0`,
+    ])
+
+    expect add_scheme(ann, flat_20, at_limits).status() == 201
+  })
+}
+
+test "the first faulty credit is named, whatever is wrong with it and with a later one" {
+  good: Str = `"per":"child"`
+  faults: List<Str> = [
+    `"per":"child","min_age":18`,
+    `"per":"child","min_hours":169`,
+    `"per":"child","min_hours":"many"`,
+    `"per":"child","min_agee":1`,
+    `"min_age":1`,
+  ]
+
+  with_server(() => {
+    ann = add_user("ann", :analyst)
+    for first in faults {
+      for later in faults {
+        reply = add_scheme(ann, flat_20, credits_with([good, first, later]))
+        expect reply.status() == 400 and reply.text_at("field").starts_with("credits[1]")
+      }
+    }
+
+    expect add_scheme(ann, flat_20, credits_with(List.filled(20, good))).status() == 201
+    expect is_refused_for(add_scheme(ann, flat_20, credits_with(List.filled(21, good))), "credits")
+  })
+}
+
 // ## Publications
 
 fn publish(analyst: TestClient, comparison: Int) -> Reply {
@@ -914,7 +974,8 @@ fn set_up_team(name: Str) -> Customer {
   // So that the test has something to publish, and something that's free to be deleted.
   _ = compare(analyst, four_households())
   _ = add_population(analyst, four_households())
-  _ = analyst.delete("/schemes/{add_scheme(analyst, flat_20).int_at("id")}")
+  credits = credits_with([`"per":"child","first_amount":2`])
+  _ = analyst.delete("/schemes/{add_scheme(analyst, flat_20, credits).int_at("id")}")
 
   Customer {
     people: [analyst, adviser],

@@ -8,7 +8,7 @@ import server/row
 import server/verbs { Verbs }
 import ./access { Analyst, Bearer }
 import ./api { Added, Name, Paging }
-import ./model/tax { Bands, Credits, Scheme }
+import ./model/tax { Bands, Credit, Credits, Scheme }
 
 pub fn add_routes(edit router: http.Router<Bearer>) {
   router.change("POST /schemes", add_scheme)
@@ -22,7 +22,17 @@ data Listed is Json, Row { id: Int, name: Text }
 data Stored is Row { id: Int, name: Text, rules: json.AsText<Scheme> }
 data SchemeView is Json { id: Int, name: Text, bands: Bands, credits: Credits }
 
-fn add_scheme(analyst: Analyst, edit tx: Tx, new: NewScheme) -> Created<Added> {
+fn add_scheme(
+  analyst: Analyst,
+  edit tx: Tx,
+  body: http.Body,
+  sent: http.Later<NewScheme>,
+) -> Created<Added> {
+  new = sent.read() catch e {
+    if error.field_of(e).starts_with("credits") { check_credits(body) }
+    fail e
+  }
+
   rules = json.AsText(Scheme { bands: new.bands, credits: new.credits })
   Created(
     row.required(
@@ -31,6 +41,18 @@ fn add_scheme(analyst: Analyst, edit tx: Tx, new: NewScheme) -> Created<Added> {
       )
     )
   )
+}
+
+// The reader checks every credit's fields before any `Fault`, and doesn't say which credit has one.
+// This fails at the first credit with a fault, unless the reader has already named an earlier one.
+fn check_credits(body: http.Body) {
+  scheme = json.parse(body.bytes) catch _ { return }
+  for at, item in (scheme.at("credits").as_list() else return).list() {
+    credit = item.decode_strict<Credit>() catch _ { return }
+    if credit.fault() is some(fault) {
+      fail error.with_field(error.bad_request(fault.reason), "credits[{at}].{fault.field}")
+    }
+  }
 }
 
 fn list_schemes(analyst: Analyst, paging: Paging) -> Page<Listed> {

@@ -1,4 +1,5 @@
 // Tax bands and credits, and what they come to at a given income.
+import error
 import json { Json }
 import ./amounts {
   CreditPaid, Dollars, Headcount, HouseholdIncome, Income, Owed, Rate, Threshold, whole_rate,
@@ -36,7 +37,24 @@ pub data Credit is Json {
   abatement_rate: Rate,
 }
 
-pub type Credits = List<Credit> where it.size <= 20, "must be at most 20 credits"
+// What can be wrong with a credit whose fields are each within their limits.
+pub table Fault  | field: Str     | reason: error.Sentence {
+  needs_children | "first_amount" | "is only for a credit per child"
+  too_old        | "min_age"      | "is over the age of anyone who could get this credit"
+  too_young      | "max_age"      | "is under the age of anyone who could get this credit"
+}
+
+pub fn Credit.fault(self) -> Fault? {
+  if @first_amount is not none and @per != :child { return :needs_children }
+  (youngest, oldest) = (@min_age else 0, @max_age else 130)
+  if youngest > oldest or (@per == :child and youngest >= 18) { return :too_old }
+  if @per == :adult and oldest < 18 { return :too_young }
+  none
+}
+
+pub type Credits = List<Credit>
+  where it.size <= 20 and every credit in it { credit.fault() is none },
+    "must be at most 20 credits"
 
 pub data Scheme { bands: Bands, credits: Credits }
 pub Scheme is Json { is_saved = true }
