@@ -579,6 +579,106 @@ test "the first faulty credit is named, whatever is wrong with it and with a lat
   })
 }
 
+const family_credits: Text = `[{"name":"Family","per":"child","amount":6000,"first_amount":7500,`
+  + `"threshold":40000,"abatement_rate":0.25},`
+  + `{"name":"In-work","per":"household","amount":5000,"max_age":17,"min_hours":20,`
+  + `"family_types":["sole_parent","couple_with_children"],"abates_after":"Family"},`
+  + `{"name":"Infant","per":"child","amount":4000,"max_age":2,"abates_after":"In-work"},`
+  + `{"name":"Earner","per":"adult","amount":520,"min_age":25,"max_age":64,"min_hours":30,`
+  + `"threshold":44000,"abatement_rate":0.13}]`
+
+// The proposal taxes a cent more of each dollar, and raises Family's threshold.
+fn compare_family_credits(analyst: TestClient) -> Int {
+  population = add_population(analyst, five_households).int_at("id")
+  baseline = add_scheme(analyst, flat_20, family_credits).int_at("id")
+  raised = family_credits.replace(`"threshold":40000`, `"threshold":44000`)
+  proposal = add_scheme(analyst, `[{"from":0,"rate":0.21}]`, raised).int_at("id")
+  post_comparison(analyst, population, baseline, proposal).int_at("id")
+}
+
+// Each of the baseline's credits in a working, as full/abated/paid.
+fn shrinking(working: Reply) -> Text {
+  List
+    .filled_by(working.int_at("baseline.credits.size"), at => {
+      ["full", "abated", "paid"]
+        .map(field => working.json_at("baseline.credits.{at}.{field}"))
+        .join("/")
+    })
+    .join(" ")
+    .replace(".00", "")
+}
+
+test "credits with conditions shrink in turn, as worked by hand" {
+  with_server(() => {
+    ann = add_user("ann", :analyst)
+    id = compare_family_credits(ann)
+    for (reference, credits, baseline, proposed) in [
+      ("a", "13500/2500/11000 5000/0/5000 4000/0/4000 0/0/0", "60000.00", "60500.00"),
+      ("b", "7500/7500/0 5000/2500/2500 0/0/0 0/0/0", "66500.00", "66700.00"),
+      ("c", "7500/0/7500 0/0/0 0/0/0 0/0/0", "34700.00", "34360.00"),
+      ("d", "0/0/0 0/0/0 0/0/0 520/260/260", "61060.00", "60300.00"),
+      ("e", "7500/7500/0 0/0/0 4000/2500/1500 520/520/0", "65500.03", "65700.03"),
+    ] {
+      working = ann.get("/comparisons/{id}/working?reference={reference}")
+      expect shrinking(working) == credits
+      expect working.json_at("household.baseline_income") == baseline
+      expect working.json_at("household.proposed_income") == proposed
+    }
+  })
+}
+
+test "a chain's first credit passes everything on if the household doesn't qualify" {
+  credits = `[{"name":"Baby","per":"child","amount":3000,"max_age":0,`
+    + `"threshold":40000,"abatement_rate":0.25},`
+    + `{"name":"Child","per":"child","amount":2000,"abates_after":"Baby"}]`
+  with_server(() => {
+    ann = add_user("ann", :analyst)
+    _ = add_population(ann, five_households)
+    _ = add_scheme(ann, flat_20, credits)
+    _ = post_comparison(ann, 1, 1, 1)
+    expect shrinking(ann.get("/comparisons/1/working?reference=a")) == "0/0/0 4000/2500/1500"
+  })
+}
+
+test "a scheme shows back just the fields that it was given" {
+  with_server(() => {
+    ann = add_user("ann", :analyst)
+    _ = add_scheme(ann, flat_20, family_credits)
+    shown = ann.get("/schemes/1").json_at("credits")
+    expect shown.replace(".00,", ",").replace("00}", "}") == family_credits
+  })
+}
+
+test "a broken chain is refused at its first faulty credit" {
+  with_server(() => {
+    ann = add_user("ann", :analyst)
+    for (good, bad, field) in [
+      (`"amount":6000`, `"amount":6000,"min_age":18`, "[0].min_age"),
+      (`"threshold":40000,`, "", "[0].threshold"),
+      (`,"abatement_rate":0.25`, "", "[0].abatement_rate"),
+      (`:"Family"}`, `:"Infant"}`, "[1].abates_after"),
+      (`:"Family"}`, `:"In-work"}`, "[1].abates_after"),
+      (`:"Family"}`, `:"family"}`, "[1].abates_after"),
+      (`:"Family"}`, `:"Family","threshold":0}`, "[1].abates_after"),
+      (`:"Family"}`, `:"Family","abatement_rate":0}`, "[1].abates_after"),
+      (`:"Family"}`, `:"Family","first_amount":1}`, "[1].first_amount"),
+      (`["sole_parent","couple_with_children"]`, `[]`, "[1].family_types"),
+      (`"child","amount":6000,"first_amount":7500`, `"adult","amount":1`, "[1].abates_after"),
+      (`"Earner"`, `"Family"`, "[1].abates_after"),
+      (`"Earner","per":"adult"`, `"Family","per":"dog"`, "[1].abates_after"),
+      (`:"In-work"}`, `:"Family"}`, "[2].abates_after"),
+      (`"max_age":2`, `"max_age":2,"min_age":3`, "[2].min_age"),
+      (`"threshold":44000,"abatement_rate":0.13`, `"abates_after":"Infant"`, "[3].abates_after"),
+    ] {
+      reply = add_scheme(ann, flat_20, family_credits.replace(good, bad))
+      expect is_refused_for(reply, "credits{field}")
+    }
+
+    // A name that nothing follows may repeat.
+    expect add_scheme(ann, flat_20, family_credits.replace("Earner", "Infant")).status() == 201
+  })
+}
+
 // ## Publications
 
 fn publish(analyst: TestClient, comparison: Int) -> Reply {
@@ -974,8 +1074,7 @@ fn set_up_team(name: Str) -> Customer {
   // So that the test has something to publish, and something that's free to be deleted.
   _ = compare(analyst, four_households())
   _ = add_population(analyst, four_households())
-  credits = credits_with([`"per":"child","first_amount":2`])
-  _ = analyst.delete("/schemes/{add_scheme(analyst, flat_20, credits).int_at("id")}")
+  _ = analyst.delete("/schemes/{add_scheme(analyst, flat_20, family_credits).int_at("id")}")
 
   Customer {
     people: [analyst, adviser],

@@ -177,20 +177,18 @@ fn show_household(analyst: Analyst, edit tx: Tx, id: Int, wanted: Wanted) -> Hou
 }
 
 fn working(scheme: Scheme, household: Household) -> Working {
+  payments = assessment.payments(scheme.credits, household)
   Working {
     people: household.members.people.map(person => PersonTax {
       age: person.age,
       income: person.income,
       tax: tax.income_tax(scheme.bands, person.income),
     }),
-    credits: scheme.credits.map(credit => {
-      payment = assessment.payment(credit, household)
-      CreditPaid {
-        name: credit.name,
-        full: payment.full,
-        abated: payment.abated(),
-        paid: payment.paid(),
-      }
+    credits: List.filled_by(payments.size, at => CreditPaid {
+      name: scheme.credits[at].name,
+      full: payments[at].full,
+      abated: payments[at].abated(),
+      paid: payments[at].paid(),
     }),
   }
 }

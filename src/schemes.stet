@@ -47,11 +47,16 @@ fn add_scheme(
 // This fails at the first credit with a fault, unless the reader has already named an earlier one.
 fn check_credits(body: http.Body) {
   scheme = json.parse(body.bytes) catch _ { return }
-  for at, item in (scheme.at("credits").as_list() else return).list() {
+  items = (scheme.at("credits").as_list() else return).list()
+  names = items.filter_map(item => item.at("name").as_text().map(name => Text(name)))
+  var earlier = List<Credit>()
+  for at, item in items {
     credit = item.decode_strict<Credit>() catch _ { return }
-    if credit.fault() is some(fault) {
+    if credit.fault(earlier, names) is some(fault) {
       fail error.with_field(error.bad_request(fault.reason), "credits[{at}].{fault.field}")
     }
+
+    earlier.push(credit)
   }
 }
 

@@ -1,7 +1,7 @@
 // Applies a scheme to one household.
-import ./amounts { Dollars, Headcount, NetIncome }
+import ./amounts { Dollars, Headcount, NetIncome, Owed }
 import ./household { Household, Person }
-import ./tax { Credit, Payment, Scheme }
+import ./tax { Credit, Credits, Payment, Scheme }
 
 spec fn gross_cents(people: [Person]) -> Int { people.sum(person => person.income.units) }
 
@@ -39,12 +39,30 @@ spec fn full_cents(credit: Credit, household: Household) -> Int {
   credit.cents_in_full(recipient_count(credit, household))
 }
 
-spec fn credit_cents(credit: Credit, household: Household) -> Int {
-  people = household.members.people
+// The place of the credit that this one follows, if it follows one.
+spec fn followed(credits: [Credit], at: Int) -> Int? {
+  claim if result is some(place) { 0 <= place < at < credits.size }
+
+  name = try (try credits.get(at)).abates_after
+  credits[..at].find_where(other => other.name == name)
+}
+
+// What's to be taken back from a credit that isn't per adult.
+spec fn owed_cents(credits: [Credit], at: Int, household: Household) -> Int {
+  decreases at
+
+  credit = credits.get(at) else return 0
+  place = followed(credits, at) else return credit.cents_owed(gross_cents(household.members.people))
+  max(owed_cents(credits, place, household) - full_cents(credits[place], household), 0)
+}
+
+pub spec fn credit_cents(credits: [Credit], at: Int, household: Household) -> Int {
+  credit = credits.get(at) else return 0
   if credit.per != :adult {
-    return max(full_cents(credit, household) - credit.cents_owed(gross_cents(people)), 0)
+    return max(full_cents(credit, household) - owed_cents(credits, at, household), 0)
   }
 
+  people = household.members.people
   people.sum(person => {
     if gets_adult_credit(credit, household, person) {
       max(credit.amount.units - credit.cents_owed(person.income.units), 0)
@@ -59,7 +77,7 @@ pub spec fn net_cents(scheme: Scheme, household: Household) -> Int {
   people = household.members.people
   gross_cents(people)
     - people.sum(person => tax.tax_in_cents(scheme.bands, person.income.units))
-    + scheme.credits.sum(credit => credit_cents(credit, household))
+    + range_list(0, scheme.credits.size).sum(at => credit_cents(scheme.credits, at, household))
 }
 
 // Whether a credit counts this person, in a household that meets its conditions.
@@ -83,33 +101,51 @@ fn recipients(credit: Credit, household: Household) -> Headcount {
   if credit.per == :household { min(counted, 1) } else { counted }
 }
 
-// What one credit pays a household. Its children's amounts shrink together, and not one by one.
-pub fn payment(credit: Credit, household: Household) -> Payment {
-  claim never panics
-  claim result.full.units == full_cents(credit, household)
-  claim result.paid().units == credit_cents(credit, household)
+// What a credit's own threshold and rate take back. Its children's amounts shrink together, and not
+// one by one, but no adult owes more than their own amount.
+fn owed_by_rate(credit: Credit, household: Household) -> Owed {
+  proved require credit.threshold is not none and credit.abatement_rate is not none
 
-  // It's never a charge, and nobody is paid for twice.
-  claim 0 <= result.paid().units <= result.full.units
-  claim result.full.units
-    <= (credit.first_amount else credit.amount).units
-      + credit.amount.units * (household.members.people.size - 1)
-
-  full = credit.full(recipients(credit, household))
-  if credit.per != :adult {
-    return Payment { full, owed: credit.owed(household.members.income()) }
-  }
-
-  // No adult owes more than their own amount.
-  owed = household.members.people.sum(person => {
+  if credit.per != :adult { return credit.owed(household.members.income()) }
+  household.members.people.sum(person => {
     if counts(credit, person) { min(Dollars(credit.amount), credit.owed(person.income)) } else { 0 }
   })
+}
 
-  Payment { full, owed }
+// What each credit pays a household, in the scheme's order.
+pub fn payments(credits: Credits, household: Household) -> List<Payment> {
+  claim never panics
+  claim result.size == credits.size
+  claim every at, payment in result {
+    payment.full.units == full_cents(credits[at], household)
+      and payment.paid().units == credit_cents(credits, at, household)
+  }
+
+  // None is a charge, and nobody is paid for twice.
+  claim every at, payment in result {
+    0
+      <= payment.paid().units
+      <= payment.full.units
+      <= (credits[at].first_amount else credits[at].amount).units
+        + credits[at].amount.units * (household.members.people.size - 1)
+  }
+
+  var found = List<Payment>()
+  for at, credit in credits {
+    owed = if credit.abates_after is some(name) {
+      found[credits[..at].find_where(other => other.name == name) else never].passed_on()
+    } else {
+      owed_by_rate(credit, household)
+    }
+
+    found.push(Payment { full: credit.full(recipients(credit, household)), owed })
+  }
+
+  found
 }
 
 // Whoever in a household earns more for the same hours, no credit pays it more.
-pub proof fn no_raise_grows_a_credit(credit: Credit, before: Household, after: Household) {
+pub proof fn no_raise_grows_a_credit(credits: Credits, before: Household, after: Household) {
   spec (earlier, later) = (before.members.people, after.members.people)
 
   require before.family_type == after.family_type, earlier.size == later.size
@@ -119,7 +155,9 @@ pub proof fn no_raise_grows_a_credit(credit: Credit, before: Household, after: H
       and later[at].income >= person.income
   }
 
-  claim payment(credit, after).paid() <= payment(credit, before).paid()
+  claim every at in 0..credits.size {
+    payments(credits, after)[at].paid() <= payments(credits, before)[at].paid()
+  }
 }
 
 // The household's income after tax and credits. Each person is taxed on their own income.
@@ -132,6 +170,6 @@ pub fn net_income(scheme: Scheme, household: Household) -> NetIncome {
   claim result.units >= household.members.people.sum(person => min(person.income.units, 0))
 
   taxes = household.members.people.sum(person => tax.income_tax(scheme.bands, person.income))
-  credits = scheme.credits.sum(credit => Dollars(payment(credit, household).paid()))
+  credits = payments(scheme.credits, household).sum(payment => Dollars(payment.paid()))
   household.members.income() - taxes + credits
 }

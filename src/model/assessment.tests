@@ -1,5 +1,6 @@
-import ./household { FamilyType, Members, People }
-import ./tax { Band, Recipient }
+import ./amounts { Income, Rate }
+import ./household { Age, FamilyType, Members, People }
+import ./tax { Band, CreditAmount, CreditName, Recipient }
 
 fn home(people: People, family_type: FamilyType = :other) -> Household {
   Household { reference: "a", weight: 1, region: :otago, family_type, members: Members { people } }
@@ -18,6 +19,8 @@ const parents_and_two_children = home(
 fn credit_per(per: Recipient) -> Credit {
   Credit { name: "credit", per, amount: 4_000, threshold: 50_000, abatement_rate: 0.1 }
 }
+
+fn payment(credit: Credit, household: Household) -> Payment { payments([credit], household)[0] }
 
 fn credit_paid(credit: Credit, household: Household) -> Dollars {
   payment(credit, household).paid()
@@ -71,6 +74,68 @@ test "one child who counts gets the first amount" {
   expect in_full(Credit { ..credit, first_amount: 0 }) == 4_000
   expect in_full(Credit { ..credit, max_age: 3 }) == 7_000
   expect in_full(Credit { ..credit, max_age: 2 }) == 0
+}
+
+fn after(followed: CreditName, name: CreditName, amount: CreditAmount) -> Credit {
+  Credit { name, per: :household, amount, abates_after: followed }
+}
+
+fn paid_at(credits: Credits, income: Income) -> Text {
+  payments(credits, home([Person { age: 30, income }])).map(each => "{each.paid()}").join(" ")
+}
+
+test "chains that are mixed together each shrink in their own order" {
+  first = Credit { name: "a", per: :household, amount: 100, threshold: 0, abatement_rate: 0.5 }
+  other = Credit { ..first, name: "x", abatement_rate: 0.1 }
+  credits: Credits = [first, other, after("a", "b", 10), after("x", "y", 10), after("b", "c", 10)]
+  expect paid_at(credits, -5) == "100.00 100.00 10.00 10.00 10.00"
+  expect paid_at(credits, 200.01) == "0.00 80.00 10.00 10.00 10.00"
+  expect paid_at(credits, 200.02) == "0.00 80.00 9.99 10.00 10.00"
+  expect paid_at(credits, 230) == "0.00 77.00 0.00 10.00 5.00"
+  expect paid_at(credits, 1_010) == "0.00 0.00 0.00 9.00 0.00"
+}
+
+test "a chain can take in all of a scheme's 20 credits" {
+  first = Credit { name: "0", per: :household, amount: 1, threshold: 0, abatement_rate: 1 }
+  credits = List.filled_by(20, at => if at == 0 { first } else { after("{at - 1}", "{at}", 1) })
+  expect paid_at(credits, 19.25) == "0.00 ".repeat(19) + "0.75"
+}
+
+// A generated scheme seldom has a chain, so a test draws these, and credits are made from them.
+data Draft { per: Recipient, amount: u8, max_age: Age, rate: Rate, chain: Chain }
+type Chain = Int where 0 <= it <= 2
+type Drafts = List<Draft> where it.size <= 20
+
+fn Draft.is_chained_to(self, other: Draft) -> Bool {
+  @per != :adult and other.per != :adult and @chain == other.chain
+}
+
+fn credits_from(drafts: Drafts) -> Credits {
+  List.filled_by(drafts.size, at => {
+    draft = drafts[at]
+    max_age = if draft.per == :adult { none } else { some(draft.max_age) }
+    amount = Dollars(1) * draft.amount
+    credit = Credit { name: "{at}", per: draft.per, amount, max_age }
+    if drafts[..at].find_last_where(other => draft.is_chained_to(other)) is some(place) {
+      Credit { ..credit, abates_after: "{place}" }
+    } else {
+      Credit { ..credit, threshold: 0, abatement_rate: draft.rate }
+    }
+  })
+}
+
+test "each chain takes one sum from its credits in turn" (drafts: Drafts, age: Age, income: u16) {
+  household = home([Person { age, income: Dollars(1) * income }, Person { age: 1 }])
+  found = payments(credits_from(drafts), household)
+  for chain in 0..=2 {
+    var left: Int? = none
+    for at, draft in drafts {
+      if draft.per == :adult or draft.chain != chain { continue }
+      cents = left else (Int(income) * draft.rate.units / 100)
+      expect found[at].abated().units == min(cents, found[at].full.units)
+      left = cents - found[at].abated().units
+    }
+  }
 }
 
 const two_bands = Scheme {

@@ -23,7 +23,8 @@ pub type CreditName = Text where 1 <= it.char_count() <= 100
 pub type FamilyTypes = List<FamilyType> where it.size >= 1, "must be 1 or more family types"
 
 // Pays `amount` for each recipient who meets its conditions, less `abatement_rate` of the income
-// that's over `threshold`. A field that was left out stays none, so that it isn't shown back.
+// that's over `threshold`, or else less what's passed on by the credit that it `abates_after`. A
+// field that was left out stays none, so that it isn't shown back.
 pub data Credit is Json {
   name: CreditName,
   per: Recipient,
@@ -33,28 +34,49 @@ pub data Credit is Json {
   max_age: Age? = none,
   min_hours: Hours? = none,
   family_types: FamilyTypes? = none,
-  threshold: Threshold,
-  abatement_rate: Rate,
+  threshold: Threshold? = none,
+  abatement_rate: Rate? = none,
+  abates_after: CreditName? = none,
 }
 
 // What can be wrong with a credit whose fields are each within their limits.
-pub table Fault  | field: Str     | reason: error.Sentence {
-  needs_children | "first_amount" | "is only for a credit per child"
-  too_old        | "min_age"      | "is over the age of anyone who could get this credit"
-  too_young      | "max_age"      | "is under the age of anyone who could get this credit"
+pub table Fault  | field: Str       | reason: error.Sentence {
+  needs_children | "first_amount"   | "is only for a credit per child"
+  too_old        | "min_age"        | "is over the age of anyone who could get this credit"
+  too_young      | "max_age"        | "is under the age of anyone who could get this credit"
+  no_threshold   | "threshold"      | "is needed"
+  no_rate        | "abatement_rate" | "is needed"
+  shrinks_twice  | "abates_after"   | "can't be given with a threshold or an abatement rate"
+  bad_name       | "abates_after"   | "must name exactly one credit, earlier in the list"
+  chains_adults  | "abates_after"   | "can't chain a credit that's per adult"
+  forks          | "abates_after"   | "names a credit that another already follows"
 }
 
-pub fn Credit.fault(self) -> Fault? {
+// `earlier` has the credits before this one in its scheme, and `names` has the names of them all.
+pub fn Credit.fault(self, earlier: [Credit], names: [Text]) -> Fault? {
   if @first_amount is not none and @per != :child { return :needs_children }
   (youngest, oldest) = (@min_age else 0, @max_age else 130)
   if youngest > oldest or (@per == :child and youngest >= 18) { return :too_old }
   if @per == :adult and oldest < 18 { return :too_young }
+
+  name = @abates_after else {
+    if @threshold is none { return :no_threshold }
+    if @abatement_rate is none { return :no_rate }
+    return none
+  }
+
+  if @threshold is not none or @abatement_rate is not none { return :shrinks_twice }
+  followed = earlier.first_where(other => other.name == name) else return :bad_name
+  if names.count(other => other == name) > 1 { return :bad_name }
+  if @per == :adult or followed.per == :adult { return :chains_adults }
+  if earlier.any(other => other.abates_after == name) { return :forks }
   none
 }
 
 pub type Credits = List<Credit>
-  where it.size <= 20 and every credit in it { credit.fault() is none },
-    "must be at most 20 credits"
+  where it.size <= 20 and every at in 0..it.size {
+    it[at].fault(it[..at], it.map(credit => Text(credit.name))) is none
+  }, "must be at most 20 credits"
 
 pub data Scheme { bands: Bands, credits: Credits }
 pub Scheme is Json { is_saved = true }
@@ -132,15 +154,20 @@ pub fn Credit.full(self, recipients: Headcount) -> CreditPaid {
 }
 
 pub spec fn Credit.cents_owed(self, income_in_cents: Int) -> Int {
-  max(income_in_cents - @threshold.units, 0) * @abatement_rate.units / whole_rate
+  threshold = @threshold else return 0
+  rate = @abatement_rate else return 0
+  max(income_in_cents - threshold.units, 0) * rate.units / whole_rate
 }
 
-// What's to be taken back at this income, rounded down.
+// What's to be taken back at this income, rounded down, by a credit that follows no other.
 pub fn Credit.owed(self, income: HouseholdIncome) -> Owed {
+  proved require @threshold is not none and @abatement_rate is not none
   claim result.units == @cents_owed(income.units)
 
-  if income <= @threshold { return 0 }
-  Dollars.units((income - @threshold).units * @abatement_rate.units / whole_rate)
+  threshold = @threshold else never
+  rate = @abatement_rate else never
+  if income <= threshold { return 0 }
+  Dollars.units((income - threshold).units * rate.units / whole_rate)
 }
 
 // A credit before it shrinks, and what's to be taken back from it.
@@ -149,13 +176,16 @@ pub data Payment { full: CreditPaid, owed: Owed }
 pub fn Payment.abated(self) -> CreditPaid { min(Dollars(@full), @owed) }
 pub fn Payment.paid(self) -> CreditPaid { @full - @abated() }
 
+// What's left for the next credit in its chain.
+pub fn Payment.passed_on(self) -> Owed { @owed - @abated() }
+
 pub proof fn credit_never_grows(
   credit: Credit,
   recipients: Headcount,
   lower: HouseholdIncome,
   higher: HouseholdIncome,
 ) {
-  require lower <= higher
+  require lower <= higher, credit.threshold is not none and credit.abatement_rate is not none
 
   spec full = credit.full(recipients)
   claim (Payment { full, owed: credit.owed(higher) }).paid()
