@@ -72,11 +72,14 @@ pub spec fn credit_cents(credits: [Credit], at: Int, household: Household) -> In
   })
 }
 
+pub spec fn tax_cents(scheme: Scheme, household: Household) -> Int {
+  household.members.people.sum(person => tax.tax_in_cents(scheme.bands, person.income.units))
+}
+
 pub spec fn net_cents(scheme: Scheme, household: Household) -> Int {
   opaque
-  people = household.members.people
-  gross_cents(people)
-    - people.sum(person => tax.tax_in_cents(scheme.bands, person.income.units))
+  gross_cents(household.members.people)
+    - tax_cents(scheme, household)
     + range_list(0, scheme.credits.size).sum(at => credit_cents(scheme.credits, at, household))
 }
 
@@ -160,7 +163,16 @@ pub proof fn no_raise_grows_a_credit(credits: Credits, before: Household, after:
   }
 }
 
-// The household's income after tax and credits. Each person is taxed on their own income.
+// The household's tax before credits. Each person is taxed on their own income.
+pub fn taxes(scheme: Scheme, household: Household) -> Dollars {
+  claim never panics
+  claim result.units == tax_cents(scheme, household)
+  claim 0 <= result.units <= household.members.people.sum(person => max(person.income.units, 0))
+
+  household.members.people.sum(person => tax.income_tax(scheme.bands, person.income))
+}
+
+// The household's income after tax and credits.
 pub fn net_income(scheme: Scheme, household: Household) -> NetIncome {
   claim never panics
   claim result.units == net_cents(scheme, household)
@@ -169,7 +181,6 @@ pub fn net_income(scheme: Scheme, household: Household) -> NetIncome {
   // nothing.
   claim result.units >= household.members.people.sum(person => min(person.income.units, 0))
 
-  taxes = household.members.people.sum(person => tax.income_tax(scheme.bands, person.income))
   credits = payments(scheme.credits, household).sum(payment => Dollars(payment.paid()))
-  household.members.income() - taxes + credits
+  household.members.income() - taxes(scheme, household) + credits
 }
