@@ -9,6 +9,7 @@ import server/db { Schema }
 import server/scenarios { Reply, TestClient, anonymous, as_user, kill, start, wait }
 import server/test_db
 import server/two_worlds
+import ./model/household { FamilyType }
 
 with scenarios
 
@@ -679,6 +680,125 @@ test "a broken chain is refused at its first faulty credit" {
   })
 }
 
+// ## Costings
+
+// One scheme's tax, what each of its credits pays, and to how many households.
+fn costs(costing: Reply, side: Str) -> Text {
+  paid = column(costing, "{side}.credits", "paid")
+  households = column(costing, "{side}.credits", "households")
+  "{costing.json_at("{side}.tax")} | {paid} | {households}".replace(".0000", "").replace(".00", "")
+}
+
+test "the costing matches figures worked by hand" {
+  with_server(() => {
+    ann = add_user("ann", :analyst)
+    path = "/comparisons/{compare_family_credits(ann)}/costing"
+    whole = ann.get(path)
+    expect whole.json_at("cost") == "-153170.0000"
+    expect whole.json_at("baseline.credits.0")
+      == `{"name":"Family","paid":1478750.0000,"households":150.50}`
+    expect costs(whole, "baseline") == "9263400 | 1478750 1000000 415000 78000 | 150.50 300 110 300"
+    expect costs(whole, "proposal") == "9726570 | 1578750 1200000 425000 78000 | 150.50 300 110 300"
+
+    otago = ann.get("{path}?region=otago")
+    expect otago.json_at("cost") == "32830.0000"
+    expect costs(otago, "baseline") == "1343400 | 1478750 500000 400000 0 | 150.50 100 100 0"
+    expect costs(otago, "proposal") == "1410570 | 1578750 500000 400000 0 | 150.50 100 100 0"
+
+    losers = ann.get("{path}?outcome=loser")
+    expect losers.json_at("cost") == "-245170.0000"
+    expect losers.json_at("baseline.tax") == "4903400.0000"
+    expect losers.json_at("proposal.tax") == "5148570.0000"
+
+    nobody = ann.get("{path}?region=nelson")
+    expect nobody.json_at("cost") == "0.0000"
+    for side in ["baseline", "proposal"] {
+      expect column(nobody, "{side}.credits", "name") == "Family In-work Infant Earner"
+      expect costs(nobody, side) == "0 | 0 0 0 0 | 0 0 0 0"
+    }
+  })
+}
+
+test "each group's costing has the cost in its tables, even beside households of the same names" {
+  queries = List.filled_by(10, at => "tenth={at + 1}")
+    + FamilyType.all.map(family_type => "family_type={family_type.name}")
+    + ["", "region=auckland", "outcome=winner", "outcome=unchanged", "region=otago&outcome=loser"]
+  with_server(() => {
+    ann = add_user("ann", :analyst)
+    _ = compare(ann, [single("a", 500_000), single("d", 1)])
+    path = "/comparisons/{compare_family_credits(ann)}"
+    for query in queries {
+      expect ann.get("{path}/costing?{query}").json_at("cost")
+        == ann.get("{path}/tables?{query}").json_at("total.cost")
+    }
+  })
+}
+
+test "a costing is for analysts, and takes only the four filters" {
+  with_server(() => {
+    (ann, vic) = (add_user("ann", :analyst), add_user("vic", :adviser))
+    _ = publish(ann, compare_family_credits(ann))
+    expect is_refused_for(ann.get("/comparisons/1/costing?limit=5"), "limit")
+    expect is_refused_for(ann.get("/comparisons/1/costing?region="), "region")
+    expect vic.get("/comparisons/1/costing").status() == 403
+    expect ann.get("/comparisons/99/costing").status() == 404
+  })
+}
+
+test "a costing that's over $100 trillion is refused, and its comparison stays usable" {
+  with_server(() => {
+    ann = add_user("ann", :analyst)
+    _ = add_scheme(ann, flat_20)
+    for weight in ["500000", "500000.01"] {
+      tycoons = household("a", weight, "otago", "single", [(30, 1_000_000_000)])
+      _ = post_comparison(ann, add_population(ann, [tycoons]).int_at("id"), 1, 1)
+    }
+
+    side = `{"tax":100000000000000.0000,"credits":[]}`
+    expect ann.get("/comparisons/1/costing").body
+      == "\{\"baseline\":{side},\"proposal\":{side},\"cost\":0.0000}"
+    expect ann.get("/comparisons/2/costing").status() == 422
+    expect ann.get("/comparisons/2/costing?region=nelson").status() == 200
+    expect ann.get("/comparisons/2/tables").status() == 200
+  })
+}
+
+test "a comparison that was saved before credits had conditions can be costed" {
+  people = `{"people":[{"age":30,"income":50000.00},{"age":2,"income":0.00}]}`
+  rules = (
+    `{"bands":` + flat_20 + `,"credits":[]}`,
+    `{"bands":` + flat_20 + `,"credits":` + child_credit + `}`,
+  )
+  with_server(() => {
+    expect status_of([
+      "insert into scheme values (1, 'Now', {rules.0}::text::jsonb), (2, 'New', {rules.1}::text::jsonb)",
+      "insert into population values (1, 'Old', 1, 10)",
+      "insert into household values (1, 'a', 10, 'otago', 'sole_parent', {people}::text::jsonb)",
+      "insert into comparison values (1, 1, 1, 2)",
+      "insert into outcome values (1, 'a', 10, 'otago', 'sole_parent', 6, 30769.23, 40000, 42500)",
+    ]) == 200
+
+    costing = admin().get("/comparisons/1/costing")
+    expect costs(costing, "proposal") == "100000 | 25000 | 10"
+    expect costing.json_at("cost") == admin().get("/comparisons/1/tables").json_at("total.cost")
+  })
+}
+
+test "a costing is whole or missing while another analyst deletes its comparison" {
+  with_server(() => {
+    (ann, bo) = (add_user("ann", :analyst), add_user("bo", :analyst))
+    _ = compare_family_credits(ann)
+    (costing, deleted) = tasks.all(
+      () => ann.get("/comparisons/1/costing"),
+      () => ["/comparisons/1", "/populations/1", "/schemes/1"].all(
+        path => bo.delete(path).status() == 204
+      ),
+    )
+
+    expect deleted and (costing.status() == 404 or costing.json_at("cost") == "-153170.0000")
+  })
+}
+
 // ## Publications
 
 fn publish(analyst: TestClient, comparison: Int) -> Reply {
@@ -945,7 +1065,7 @@ test "no route ignores any part of its query" {
     ann = add_user("ann", :analyst)
     _ = publish(ann, compare(ann, four_households()))
     before = saved_rows()
-    expect each_route().size >= 23
+    expect each_route().size >= 24
     for (method, path) in each_route() {
       send = if path.ends_with("/working") { "{path}?reference=rich&" } else { "{path}?" }
       for name in names {

@@ -16,6 +16,7 @@ table names_taken(read_route: Str) -> List<Text> {
   "/comparisons"                => paging
   "/comparisons/:id/households" => paging + filters
   "/comparisons/:id/tables"     => filters
+  "/comparisons/:id/costing"    => filters
   "/comparisons/:id/working"    => ["reference"]
   "/publications"               => paging
   else                          => []

@@ -1,5 +1,5 @@
-// What analysts see of a comparison: the tables for any group, its households, and the working for
-// one of them. Nothing is withheld here.
+// What analysts see of a comparison: the tables and the costing for any group, its households, and
+// the working for one of them. Nothing is withheld here.
 import error
 import json { Json }
 import sql
@@ -8,9 +8,10 @@ import server/http
 import server/verbs { Verbs }
 import ./access { Analyst, Bearer, Outcomes }
 import ./api { Paging }
-import ./comparisons
+import ./comparisons { Comparison }
 import ./model/amounts { Dollars, Weighted, WeightedDollars }
 import ./model/assessment
+import ./model/costing { Costing }
 import ./model/household { FamilyType, Household, Region }
 import ./model/outcomes { Outcome, Verdict }
 import ./model/ranking { Tenth }
@@ -20,10 +21,11 @@ import ./populations
 import ./schemes
 
 pub fn add_routes(edit router: http.Router<Bearer>) {
-  router.with(
-    api.whole_population,
-    group => group.query("GET /comparisons/:id/tables", show_tables),
-  )
+  router.with(api.whole_population, group => {
+    group.query("GET /comparisons/:id/tables", show_tables)
+    group.query("GET /comparisons/:id/costing", show_costing)
+  })
+
   router.query("GET /comparisons/:id/households", list_households)
   router.query("GET /comparisons/:id/working", show_household)
 }
@@ -140,6 +142,35 @@ fn row_view(group: Str, tally: Tally) -> RowView {
   }
 }
 
+// ## The costing
+
+fn schemes_of(analyst: Analyst, edit tx: Tx, comparison: Comparison) -> (Scheme, Scheme) {
+  baseline = schemes.find(analyst, edit tx, comparison.baseline_id)
+    else panic("a comparison's baseline can't be deleted")
+  proposal = schemes.find(analyst, edit tx, comparison.proposal_id)
+    else panic("a comparison's proposal can't be deleted")
+  (baseline, proposal)
+}
+
+// An outcome doesn't keep its tax or credits, so they're worked out again from what it came from.
+fn show_costing(analyst: Analyst, edit tx: Tx, id: Int, group: Group) -> Costing {
+  comparison = comparisons.get(analyst, edit tx, id)
+  (baseline, proposal) = schemes_of(analyst, edit tx, comparison)
+
+  // This isn't a join, since Postgres has no statistics for a new comparison, and might then try
+  // each outcome against each household.
+  references = Set.of(tx.all<Text>("select reference from {outcomes_in(analyst, id, group)}"))
+  var households = populations.find_households(analyst, edit tx, comparison.population_id)
+    else panic("a comparison's population can't be deleted")
+  households.retain(household => references.has(household.reference))
+
+  costing.of(households, baseline, proposal) else fail error.new(
+    422,
+    "The tax or a credit is too large to add up exactly.",
+    code: "too_large",
+  )
+}
+
 // ## One household
 
 // This is in the query, since a reference such as ".." can't be part of a path.
@@ -164,10 +195,7 @@ fn show_household(analyst: Analyst, edit tx: Tx, id: Int, wanted: Wanted) -> Hou
     comparison.population_id,
     outcome.reference,
   ) else panic("a comparison's population can't be deleted")
-  baseline = schemes.find(analyst, edit tx, comparison.baseline_id)
-    else panic("a comparison's baseline can't be deleted")
-  proposal = schemes.find(analyst, edit tx, comparison.proposal_id)
-    else panic("a comparison's proposal can't be deleted")
+  (baseline, proposal) = schemes_of(analyst, edit tx, comparison)
 
   HouseholdDetail {
     household: outcome,
