@@ -1,7 +1,7 @@
 #!/usr/bin/env python3
-"""Runs the built server on a population of the largest size, and checks its tables against a plain
-model that's written from README.md. Then several analysts work at once, and one sends the largest
-requests that are allowed."""
+"""Runs the built server on a population of the largest size, and checks its tables and costings
+against a plain model that's written from README.md. Then several analysts work at once, and one sends
+the largest requests that are allowed."""
 import json, os, random, subprocess, time, urllib.error, urllib.request
 from concurrent.futures import ThreadPoolExecutor
 from decimal import Decimal as D
@@ -45,9 +45,10 @@ def invent(number):
         "weight": rng.randint(1, 8000) / 100,
         "region": "southland" if number < 3 else rng.choice(REGIONS[:-1]),
         "family_type": family_type,
-        "people": [{"age": rng.randint(18, 90), "income": rng.choices(incomes, [3, 1, 3, 20])[0]}
-                   for _ in range(adults)]
-                  + [{"age": rng.randint(0, 17), "income": 0} for _ in range(children)],
+        "people": [{"age": rng.randint(18, 90), "income": rng.choices(incomes, [3, 1, 3, 20])[0],
+                    **rng.choice([{}, {"hours": rng.randint(0, 45)}])} for _ in range(adults)]
+                  + [{"age": rng.randint(0, 17), "income": 0, "hours": rng.choice([0, 10])}
+                     for _ in range(children)],
     }
 
 
@@ -55,6 +56,23 @@ def scheme(bands, credits):
     fields = ["per", "amount", "threshold", "abatement_rate"]
     return {"name": "A scheme", "bands": [{"from": start, "rate": rate} for start, rate in bands],
             "credits": [{"name": "A credit", **dict(zip(fields, credit))} for credit in credits]}
+
+
+def with_family_credits(rules, threshold):
+    """Adds two chains that are mixed together, and a credit for some adults."""
+    parents = ["sole_parent", "couple_with_children"]
+    return {**rules, "credits": rules["credits"] + [
+        {"name": "Family", "per": "child", "amount": 6000, "first_amount": 7500,
+         "threshold": threshold, "abatement_rate": 0.27},
+        {"name": "Senior", "per": "household", "amount": 900, "min_age": 65,
+         "threshold": 30000, "abatement_rate": 0.0333},
+        {"name": "In-work", "per": "household", "amount": 5000, "max_age": 17, "min_hours": 20,
+         "family_types": parents, "abates_after": "Family"},
+        {"name": "Teen", "per": "child", "amount": 800, "min_age": 13, "min_hours": 10,
+         "abates_after": "Senior"},
+        {"name": "Infant", "per": "child", "amount": 4000, "max_age": 2, "abates_after": "In-work"},
+        {"name": "Earner", "per": "adult", "amount": 520, "min_age": 25, "max_age": 64, "min_hours": 30,
+         "family_types": ["single", "couple"], "threshold": 44000, "abatement_rate": 0.13}]}
 
 
 # The model
@@ -67,34 +85,68 @@ def down_to_cent(dollars):
     return D(floor(dollars * 100)) / 100
 
 
-def net_income(rules, household):
-    people = [(person["age"], exact(person["income"])) for person in household["people"]]
-    net = total = sum(income for _, income in people)
-    for _, left in people:
+def recipients(credit, household):
+    people = household["people"]
+    adults = [person for person in people if person["age"] >= 18]
+    hours = credit.get("min_hours", 0)
+    if household["family_type"] not in credit.get("family_types", SHAPES):
+        return []
+    aged = [person for person in people
+            if credit.get("min_age", 0) <= person["age"] <= credit.get("max_age", 130)]
+    if credit["per"] == "adult":
+        return [person for person in aged if person["age"] >= 18 and person.get("hours", 0) >= hours]
+    if sum(person.get("hours", 0) for person in adults) < hours:
+        return []
+    return [person for person in aged if person["age"] < 18] if credit["per"] == "child" else aged[:1]
+
+
+def taken_back(credit, income):
+    return down_to_cent(max(income - credit["threshold"], 0) * exact(credit["abatement_rate"]))
+
+
+def assess(rules, household):
+    """Returns the household's tax, and what each credit pays it."""
+    incomes = [exact(person["income"]) for person in household["people"]]
+    taxes = 0
+    for left in incomes:
         tax = 0
         for band in reversed(rules["bands"]):
             if left > band["from"]:
                 tax, left = tax + (left - band["from"]) * exact(band["rate"]), band["from"]
-        net -= down_to_cent(tax)
-    for credit in rules["credits"]:
-        claims = {"adult": [(1, income) for age, income in people if age >= 18],
-                  "child": [(sum(age < 18 for age, _ in people), total)],
-                  "household": [(1, total)]}[credit["per"]]
-        for count, income in claims:
-            abated = down_to_cent(max(income - credit["threshold"], 0) * exact(credit["abatement_rate"]))
-            net += max(count * credit["amount"] - abated, 0)
-    return net
+        taxes += down_to_cent(tax)
+
+    credits = rules["credits"]
+    follower = {credit["abates_after"]: at for at, credit in enumerate(credits) if "abates_after" in credit}
+    paid = [None] * len(credits)
+    for at, first in enumerate(credits):
+        if first["per"] == "adult":
+            paid[at] = sum(max(first["amount"] - taken_back(first, exact(person["income"])), 0)
+                           for person in recipients(first, household))
+        elif "threshold" in first:
+            left = taken_back(first, sum(incomes))
+            while at is not None:
+                credit = credits[at]
+                count = len(recipients(credit, household))
+                full = count and credit.get("first_amount", credit["amount"]) + (count - 1) * credit["amount"]
+                paid[at], left = max(full - left, 0), max(left - full, 0)
+                at = follower.get(credit["name"])
+    return taxes, paid
+
+
+def net_income(household, taxes, paid):
+    return sum(exact(person["income"]) for person in household["people"]) - taxes + sum(paid)
 
 
 def outcomes(households, baseline, proposal):
     found = []
     for household in households:
-        before = net_income(baseline, household)
+        assessed = {"baseline": assess(baseline, household), "proposal": assess(proposal, household)}
+        before, after = [net_income(household, *each) for each in assessed.values()]
         others = sorted(person["age"] for person in household["people"])[:-1]
         scale = 1 + sum(F(5 if age >= 14 else 3, 10) for age in others)
-        found.append({**household, "weight": exact(household["weight"]),
+        found.append({**household, **assessed, "weight": exact(household["weight"]),
                       "adjusted": down_to_cent(F(before) / scale),
-                      "change": net_income(proposal, household) - before})
+                      "change": after - before})
     found.sort(key=lambda one: (one["adjusted"], one["reference"]))
     population, below = sum(one["weight"] for one in found), 0
     for one in found:
@@ -127,6 +179,17 @@ def check_tables(tables, expected):
             assert figures([one for one in expected if one[breakdown] == row["group"]]).items() <= row.items(), row
 
 
+def check_costing(costing, group, schemes):
+    assert costing["cost"] == figures(group)["cost"]
+    for side, rules in zip(["baseline", "proposal"], schemes):
+        assert costing[side] == {
+            "tax": sum(one["weight"] * one[side][0] for one in group),
+            "credits": [{"name": credit["name"],
+                         "paid": sum(one["weight"] * one[side][1][at] for one in group),
+                         "households": sum(one["weight"] for one in group if one[side][1][at] > 0)}
+                        for at, credit in enumerate(rules["credits"])]}, costing[side]
+
+
 def check_published(tables, expected):
     assert figures(expected).items() <= tables["total"].items()
     assert tables["by_region"][-1]["cost"] is None
@@ -144,18 +207,27 @@ def check_published(tables, expected):
 
 
 def check_largest_request(analyst):
-    """Every list and text is as long as it may be."""
+    """Every list and text is as long as it may be. The baseline's credits are per adult, and the
+    proposal's are one chain."""
     add = lambda path, body: call(analyst, "POST", path, body)["id"]
-    household = {"weight": 1.01, "region": "manawatu_whanganui", "family_type": "other",
-                 "people": [{"age": 130, "income": 999_999_999.99}] * 20}
+    household = {"weight": 0.11, "region": "manawatu_whanganui", "family_type": "other",
+                 "people": [{"age": 130, "income": 999_999_999.99, "hours": 168}] * 20}
     households = [{**household, "reference": f"{number:064}"} for number in range(50_000)]
     baseline, proposal = [scheme([(1000 * band, rate) for band in range(50)],
                                  [("adult", 1_000_000, 0, 0.0001)] * 20) for rate in (0.3, 0.3001)]
+    conditions = {"min_age": 0, "max_age": 130, "min_hours": 168, "family_types": list(SHAPES)}
+    baseline["credits"] = [{**credit, **conditions} for credit in baseline["credits"]]
+    proposal["credits"] = [
+        {"name": f"{at:0100}", "per": "household", "amount": 1_000_000, **conditions,
+         **({"abates_after": f"{at - 1:0100}"} if at else {"threshold": 0, "abatement_rate": 0.0009})}
+        for at in range(20)]
     sources = {"population_id": add("/populations", {"name": "Largest", "households": households}),
                "baseline_id": add("/schemes", baseline), "proposal_id": add("/schemes", proposal)}
     path = f"/comparisons/{add('/comparisons', sources)}"
-    change = net_income(proposal, household) - net_income(baseline, household)
-    assert call(analyst, "GET", path + "/tables")["total"]["cost"] == change * 50_500
+    [one] = outcomes(households[:1], baseline, proposal)
+    assert call(analyst, "GET", path + "/tables")["total"]["cost"] == one["change"] * 5_500
+    check_costing(call(analyst, "GET", path + "/costing"), [{**one, "weight": 5_500}], [baseline, proposal])
+    call(analyst, "GET", f"{path}/working?reference={one['reference']}")
     call(analyst, "DELETE", path)
     call(analyst, "DELETE", f"/populations/{sources['population_id']}")
 
@@ -190,6 +262,7 @@ def check_realistic_population(analyst, adviser):
                       [("child", 6000, 42700, 0.27), ("adult", 520, 66000, 0.13)])
     proposal = scheme([(0, 0.105), (30000, 0.2), (53500, 0.33), (150000, 0.45)],
                       [("child", 7000, 45000, 0.275), ("adult", 520, 66000, 0.13)])
+    baseline, proposal = with_family_credits(baseline, 42700), with_family_credits(proposal, 44900)
     sources = {"population_id": add("/populations", {"name": "Large", "households": households}),
                "baseline_id": add("/schemes", baseline), "proposal_id": add("/schemes", proposal)}
     path = f"/comparisons/{add('/comparisons', sources)}"
@@ -199,6 +272,9 @@ def check_realistic_population(analyst, adviser):
     check_tables(tables, expected)
     group = [one for one in expected if one["region"] == "otago" and one["change"] < 0]
     check_tables(call(analyst, "GET", path + "/tables?region=otago&outcome=loser"), group)
+    for query, members in [("", expected), ("?region=otago&outcome=loser", group),
+                           ("?tenth=3", [one for one in expected if one["tenth"] == "3"])]:
+        check_costing(call(analyst, "GET", path + "/costing" + query), members, [baseline, proposal])
     page = call(analyst, "GET", path + "/households?limit=100")["items"]
     assert [one["reference"] for one in page] == [one["reference"] for one in expected[:100]]
     publication = add(path + "/publication", {"title": "A proposal"})
@@ -207,6 +283,7 @@ def check_realistic_population(analyst, adviser):
     def compare_again(_):
         again = f"/comparisons/{add('/comparisons', sources)}"
         assert call(analyst, "GET", again + "/tables") == tables
+        assert call(analyst, "GET", again + "/costing")["cost"] == tables["total"]["cost"]
         call(analyst, "DELETE", again)
 
     with ThreadPoolExecutor(4) as pool:
