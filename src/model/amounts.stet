@@ -30,7 +30,7 @@ pub type HouseholdIncome = Dollars where -20_000_000_000 <= it <= 20_000_000_000
 // The most that one credit can pay a household is its largest amount for each person.
 pub type CreditPaid = Dollars where 0 <= it <= 20_000_000
 
-// What a credit's rate on a household's income comes to, which may be more than the credit has.
+// What a rate on a household's income comes to, as tax or to be taken back from its credits.
 pub type Owed = Dollars where 0 <= it <= 20_000_000_000
 
 // A household's income after tax and credits, of which there are at most 20.

@@ -1,9 +1,11 @@
 // Applies a scheme to one household.
+part proofs/assessment
+
 import ./amounts { Dollars, Headcount, NetIncome, Owed }
 import ./household { Household, Person }
 import ./tax { Credit, Credits, Payment, Scheme }
 
-spec fn gross_cents(people: [Person]) -> Int { people.sum(person => person.income.units) }
+pub spec fn gross_cents(people: [Person]) -> Int { people.sum(person => person.income.units) }
 
 spec fn is_of_age(credit: Credit, person: Person) -> Bool {
   (credit.min_age else 0) <= person.age <= (credit.max_age else 130)
@@ -56,20 +58,22 @@ spec fn owed_cents(credits: [Credit], at: Int, household: Household) -> Int {
   max(owed_cents(credits, place, household) - full_cents(credits[place], household), 0)
 }
 
-pub spec fn credit_cents(credits: [Credit], at: Int, household: Household) -> Int {
-  credit = credits.get(at) else return 0
-  if credit.per != :adult {
-    return max(full_cents(credit, household) - owed_cents(credits, at, household), 0)
-  }
-
-  people = household.members.people
-  people.sum(person => {
+spec fn adult_cents(credit: Credit, household: Household) -> Int {
+  household.members.people.sum(person => {
     if gets_adult_credit(credit, household, person) {
       max(credit.amount.units - credit.cents_owed(person.income.units), 0)
     } else {
       0
     }
   })
+}
+
+pub spec fn credit_cents(credits: [Credit], at: Int, household: Household) -> Int {
+  claim result >= 0
+
+  credit = credits.get(at) else return 0
+  if credit.per == :adult { return adult_cents(credit, household) }
+  max(full_cents(credit, household) - owed_cents(credits, at, household), 0)
 }
 
 pub spec fn tax_cents(scheme: Scheme, household: Household) -> Int {
@@ -108,11 +112,40 @@ fn recipients(credit: Credit, household: Household) -> Headcount {
 // one by one, but no adult owes more than their own amount.
 fn owed_by_rate(credit: Credit, household: Household) -> Owed {
   proved require credit.threshold is not none and credit.abatement_rate is not none
+  claim never panics
+
+  spec people = household.members.people
+  claim if credit.per == :adult {
+    max(credit.amount.units * recipient_count(credit, household) - result.units, 0)
+      == adult_cents(credit, household)
+  } else {
+    result.units == credit.cents_owed(gross_cents(people))
+  }
 
   if credit.per != :adult { return credit.owed(household.members.income()) }
-  household.members.people.sum(person => {
+  proof adults_owe_the_rest(credit, household, people)
+  owed = household.members.people.sum(person => {
     if counts(credit, person) { min(Dollars(credit.amount), credit.owed(person.income)) } else { 0 }
   })
+
+  prove if is_for_family(credit, household) {
+    owed.units == people.sum(person => {
+      if gets_adult_credit(credit, household, person) {
+        min(credit.amount.units, credit.cents_owed(person.income.units))
+      } else {
+        0
+      }
+    })
+  }
+
+  prove owed >= 0
+  prove if not is_for_family(credit, household) {
+    recipient_count(credit, household) == 0 and adult_cents(credit, household) == 0
+  }
+
+  prove adult_cents(credit, household) >= 0
+
+  owed
 }
 
 // What each credit pays a household, in the scheme's order.
@@ -135,6 +168,13 @@ pub fn payments(credits: Credits, household: Household) -> List<Payment> {
 
   var found = List<Payment>()
   for at, credit in credits {
+    invariant found.size == at
+    invariant every i in 0..at {
+      found[i].full.units == full_cents(credits[i], household)
+        and found[i].paid().units == credit_cents(credits, i, household)
+        and (credits[i].per == :adult or found[i].owed.units == owed_cents(credits, i, household))
+    }
+
     owed = if credit.abates_after is some(name) {
       found[credits[..at].find_where(other => other.name == name) else never].passed_on()
     } else {
@@ -147,27 +187,35 @@ pub fn payments(credits: Credits, household: Household) -> List<Payment> {
   found
 }
 
+spec fn is_raise(before: Household, after: Household) -> Bool {
+  (earlier, later) = (before.members.people, after.members.people)
+  before.family_type == after.family_type
+    and earlier.size == later.size
+    and every at, person in earlier {
+      later[at].age == person.age
+        and later[at].hours == person.hours
+        and later[at].income >= person.income
+    }
+}
+
 // Whoever in a household earns more for the same hours, no credit pays it more.
 pub proof fn no_raise_grows_a_credit(credits: Credits, before: Household, after: Household) {
-  spec (earlier, later) = (before.members.people, after.members.people)
-
-  require before.family_type == after.family_type, earlier.size == later.size
-  require every at, person in earlier {
-    later[at].age == person.age
-      and later[at].hours == person.hours
-      and later[at].income >= person.income
-  }
-
+  require is_raise(before, after)
   claim every at in 0..credits.size {
     payments(credits, after)[at].paid() <= payments(credits, before)[at].paid()
+  }
+
+  prove every at in 0..credits.size {
+    credit_cents(credits, at, after) <= credit_cents(credits, at, before)
+  } by {
+    raise_shrinks(credits, at, before, after)
   }
 }
 
 // The household's tax before credits. Each person is taxed on their own income.
-pub fn taxes(scheme: Scheme, household: Household) -> Dollars {
+pub fn taxes(scheme: Scheme, household: Household) -> Owed {
   claim never panics
   claim result.units == tax_cents(scheme, household)
-  claim 0 <= result.units <= household.members.people.sum(person => max(person.income.units, 0))
 
   household.members.people.sum(person => tax.income_tax(scheme.bands, person.income))
 }

@@ -1,10 +1,13 @@
 // What each scheme raises in tax and spends on each credit, for a group of households.
+part proofs/costing
+
 import json { Json }
 import ./amounts { Weighted, WeightedDollars, max_households }
 import ./assessment
 import ./household { Household }
-import ./outcomes
-import ./tax { Scheme }
+import ./outcomes { Outcome }
+import ./tallies
+import ./tax { Payment, Scheme }
 
 // The most that a scheme's tax, or one of its credits, may come to.
 const max_figure: WeightedDollars = 100_000_000_000_000
@@ -38,24 +41,60 @@ spec fn true_reach(scheme: Scheme, at: Int, group: [Household]) -> Int {
   })
 }
 
+spec fn fits_limit(units: Int) -> Bool { units <= 100_000_000_000_000 * 10_000 }
+
 spec fn is_within_limit(scheme: Scheme, group: [Household]) -> Bool {
-  true_tax(scheme, group) <= 100_000_000_000_000 * 10_000 and every at in 0..scheme.credits.size {
-    true_paid(scheme, at, group) <= 100_000_000_000_000 * 10_000
-  }
+  fits_limit(true_tax(scheme, group))
+    and every at in 0..scheme.credits.size { fits_limit(true_paid(scheme, at, group)) }
+}
+
+spec fn CreditCost.is_true_of(self, scheme: Scheme, at: Int, group: [Household]) -> Bool {
+  0 <= at < scheme.credits.size
+    and @name == scheme.credits[at].name
+    and @paid.units == true_paid(scheme, at, group)
+    and @households.units == true_reach(scheme, at, group)
 }
 
 spec fn SchemeCost.is_true_of(self, scheme: Scheme, group: [Household]) -> Bool {
   @tax.units == true_tax(scheme, group)
     and @credits.size == scheme.credits.size
-    and every at, credit in @credits {
-      credit.name == scheme.credits[at].name
-        and credit.paid.units == true_paid(scheme, at, group)
-        and credit.households.units == true_reach(scheme, at, group)
-    }
+    and every at, credit in @credits { credit.is_true_of(scheme, at, group) }
 }
 
 fn figure(units: i128) -> WeightedDollars? {
   if units > max_figure.units { none } else { WeightedDollars.units(Int(units)) }
+}
+
+// `payments` has each of the group's households' payments under the scheme.
+fn credit_cost(
+  scheme: Scheme,
+  at: Size,
+  group: [Household],
+  payments: [List<Payment>],
+) -> CreditCost? {
+  proved require at < scheme.credits.size, payments.size == group.size <= max_households
+  proved require every row in 0..group.size {
+    payments[row].size == scheme.credits.size
+      and payments[row][at].paid().units == assessment.credit_cents(scheme.credits, at, group[row])
+  }
+
+  claim never panics
+  claim (result is not none) == fits_limit(true_paid(scheme, at, group))
+  claim if result is some(found) { found.is_true_of(scheme, at, group) }
+
+  var paid = i128(0), households = Weighted(0)
+  for row, household in group {
+    invariant paid == true_paid(scheme, at, group[..row])
+      and 0 <= paid <= row * 2_000_000_000_000_000_000
+    invariant households.units == true_reach(scheme, at, group[..row])
+      and 0 <= households.units <= row * 1_000_000_000
+
+    cents = payments[row][at].paid().units
+    paid += i128(cents) * household.weight.units
+    if cents > 0 { households += household.weight }
+  }
+
+  CreditCost { name: scheme.credits[at].name, paid: try figure(paid), households }
 }
 
 fn scheme_cost(scheme: Scheme, group: [Household]) -> SchemeCost? {
@@ -64,21 +103,19 @@ fn scheme_cost(scheme: Scheme, group: [Household]) -> SchemeCost? {
   claim (result is not none) == is_within_limit(scheme, group)
   claim if result is some(found) { found.is_true_of(scheme, group) }
 
-  taxes =
-    group.sum(household => i128(assessment.taxes(scheme, household).units) * household.weight.units)
   payments = group.map(household => assessment.payments(scheme.credits, household))
   var credits = List<CreditCost>()
-  for at, credit in scheme.credits {
-    var paid = i128(0), households = Weighted(0)
-    for row, household in group {
-      cents = payments[row][at].paid().units
-      paid += i128(cents) * household.weight.units
-      if cents > 0 { households += household.weight }
+  for at in 0..scheme.credits.size {
+    invariant credits.size == at
+    invariant every i in 0..at {
+      credits[i].is_true_of(scheme, i, group) and fits_limit(true_paid(scheme, i, group))
     }
 
-    credits.push(CreditCost { name: credit.name, paid: try figure(paid), households })
+    credits.push(try credit_cost(scheme, at, group, payments))
   }
 
+  taxes =
+    group.sum(household => i128(assessment.taxes(scheme, household).units) * household.weight.units)
   SchemeCost { tax: try figure(taxes), credits }
 }
 
@@ -108,6 +145,9 @@ pub fn of(group: [Household], baseline: Scheme, proposal: Scheme) -> Costing? {
 
   before = try scheme_cost(baseline, group)
   after = try scheme_cost(proposal, group)
+  proof spending_is_income(before, baseline, group)
+  proof spending_is_income(after, proposal, group)
+  proof outcomes.cost_is_rise_in_income(group, baseline, proposal)
 
   // This fits for any group of a comparison, whose gains and losses have a limit of their own.
   cost = WeightedDollars.units(Int(after.net_spending() - before.net_spending()))

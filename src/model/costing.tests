@@ -1,6 +1,5 @@
 import ./amounts { Weight }
 import ./household { Members, Person }
-import ./tallies
 import ./tax { Band, Credit }
 
 fn twenty_adults(weight: Weight) -> Household {

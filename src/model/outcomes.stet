@@ -101,6 +101,43 @@ pub spec fn true_cost(households: [Household], baseline: Scheme, proposal: Schem
   households.map(household => facts_of(household, baseline, proposal)).sum(each => each.cost())
 }
 
+pub proof fn cost_is_rise_in_income(households: [Household], baseline: Scheme, proposal: Scheme) {
+  claim true_cost(households, baseline, proposal)
+    == households.sum(each => assessment.net_cents(proposal, each) * each.weight.units)
+      - households.sum(each => assessment.net_cents(baseline, each) * each.weight.units)
+}
+
+// Whether these are the households' own outcomes, one each, in any order and with any tenths.
+pub spec fn belong_to(
+  found: [Outcome],
+  households: [Household],
+  baseline: Scheme,
+  proposal: Scheme,
+) -> Bool {
+  is_permutation(
+    found.map(each => each.facts()),
+    households.map(household => facts_of(household, baseline, proposal)),
+  )
+}
+
+pub proof fn cost_of_outcomes(
+  found: [Outcome],
+  households: [Household],
+  baseline: Scheme,
+  proposal: Scheme,
+) {
+  require belong_to(found, households, baseline, proposal)
+  claim found.sum(
+    each => (each.proposed_income.units - each.baseline_income.units) * each.weight.units
+  ) == true_cost(households, baseline, proposal)
+
+  permutation_sum(
+    found.map(each => each.facts()),
+    households.map(household => facts_of(household, baseline, proposal)),
+    each => each.cost(),
+  )
+}
+
 // Returns an outcome for each household, poorest first.
 pub fn compare(households: [Household], baseline: Scheme, proposal: Scheme) -> List<Outcome> {
   claim never panics

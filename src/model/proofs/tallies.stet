@@ -18,6 +18,15 @@ pub proof fn tables_cover_the_population(
   claim all.amount(:cost) == outcomes.true_cost(households, baseline, proposal)
 }
 
+pub proof fn cost_is_weighted_change(group: [Outcome]) {
+  require can_tally(group)
+  claim tabulate(group).total.cost().units == group.sum(
+    each => (each.proposed_income.units - each.baseline_income.units) * each.weight.units
+  )
+
+  prove tabulate(group).total.amount(:cost) == group.sum(each => share(each, :cost))
+}
+
 // A group is any of a comparison's outcomes, in any order, which is what a query returns.
 pub proof fn any_group_can_be_tallied(whole: [Outcome], group: [Outcome], rest: [Outcome]) {
   require is_permutation(group + rest, whole)
