@@ -212,6 +212,90 @@ pub proof fn no_raise_grows_a_credit(credits: Credits, before: Household, after:
   }
 }
 
+// The place of the first credit in this one's chain.
+spec fn first_in_chain(credits: [Credit], at: Int) -> Int {
+  decreases at
+  claim result <= at, if at >= 0 { result >= 0 }
+
+  place = followed(credits, at) else return at
+  first_in_chain(credits, place)
+}
+
+spec fn abated_in_chain(credits: [Credit], found: [Payment], first: Int, at: Int) -> Int {
+  payment = found.get(at) else return 0
+  if first_in_chain(credits, at) == first { payment.abated().units } else { 0 }
+}
+
+// A chain never takes back more than its first credit's rate on the income over its threshold.
+pub proof fn chain_keeps_to_its_rate(credits: Credits, household: Household, first: Int) {
+  require 0 <= first < credits.size, credits[first].abates_after is none
+  require credits[first].per != :adult
+
+  spec found = payments(credits, household)
+  spec taken = range_list(0, credits.size).sum(at => abated_in_chain(credits, found, first, at))
+  spec income = gross_cents(household.members.people)
+  claim credits[first].threshold is some(threshold)
+    and credits[first].abatement_rate is some(rate)
+    and taken * 10_000 <= max(income - threshold.units, 0) * rate.units
+
+  links_are_sound(credits)
+  taken_so_far(credits, household, first, credits.size)
+  sum_same(
+    range_list(0, credits.size),
+    at => abated_in_chain(credits, found, first, at),
+    at => taken_from(credits, household, first, at),
+  )
+}
+
+// No credit shrinks while an earlier one in its chain still pays.
+pub proof fn chain_shrinks_in_turn(
+  credits: Credits,
+  household: Household,
+  earlier: Int,
+  later: Int,
+) {
+  require 0 <= earlier < later < credits.size
+  require first_in_chain(credits, earlier) == first_in_chain(credits, later)
+
+  spec found = payments(credits, household)
+  claim if found[earlier].paid() > 0 { found[later].paid() == found[later].full }
+
+  links_are_sound(credits)
+  owed_after(credits, household, earlier, later)
+}
+
+// What a credit paid before there were conditions, first amounts or chains.
+spec fn plain_cents(credit: Credit, people: [Person]) -> Int {
+  amount = credit.amount.units
+  match credit.per {
+    :adult => people.sum(person => {
+      if person.age >= 18 { max(amount - credit.cents_owed(person.income.units), 0) } else { 0 }
+    })
+    :child => max(
+      amount * people.count(person => person.age < 18) - credit.cents_owed(gross_cents(people)),
+      0,
+    )
+    :household => max(amount - credit.cents_owed(gross_cents(people)), 0)
+  }
+}
+
+// A credit that uses none of those still pays that, whatever the hours and the other credits.
+pub proof fn plain_credit_is_unchanged(credits: Credits, household: Household, at: Int) {
+  require 0 <= at < credits.size
+
+  spec credit = credits[at]
+
+  require credit.min_age is none, credit.max_age is none, credit.min_hours is none
+  require credit.family_types is none, credit.first_amount is none, credit.abates_after is none
+
+  claim payments(credits, household)[at].paid().units
+    == plain_cents(credit, household.members.people)
+
+  prove credit_cents(credits, at, household) == plain_cents(credit, household.members.people) by {
+    cases credit.per
+  }
+}
+
 // The household's tax before credits. Each person is taxed on their own income.
 pub fn taxes(scheme: Scheme, household: Household) -> Owed {
   claim never panics
