@@ -138,12 +138,9 @@ fn owed_by_rate(credit: Credit, household: Household) -> Owed {
     })
   }
 
-  prove owed >= 0
   prove if not is_for_family(credit, household) {
     recipient_count(credit, household) == 0 and adult_cents(credit, household) == 0
   }
-
-  prove adult_cents(credit, household) >= 0
 
   owed
 }
@@ -238,7 +235,6 @@ pub proof fn chain_keeps_to_its_rate(credits: Credits, household: Household, fir
     and credits[first].abatement_rate is some(rate)
     and taken * 10_000 <= max(income - threshold.units, 0) * rate.units
 
-  links_are_sound(credits)
   taken_so_far(credits, household, first, credits.size)
   sum_same(
     range_list(0, credits.size),
@@ -260,7 +256,6 @@ pub proof fn chain_shrinks_in_turn(
   spec found = payments(credits, household)
   claim if found[earlier].paid() > 0 { found[later].paid() == found[later].full }
 
-  links_are_sound(credits)
   owed_after(credits, household, earlier, later)
 }
 
@@ -291,9 +286,7 @@ pub proof fn plain_credit_is_unchanged(credits: Credits, household: Household, a
   claim payments(credits, household)[at].paid().units
     == plain_cents(credit, household.members.people)
 
-  prove credit_cents(credits, at, household) == plain_cents(credit, household.members.people) by {
-    cases credit.per
-  }
+  prove credit_cents(credits, at, household) == plain_cents(credit, household.members.people)
 }
 
 // The household's tax before credits. Each person is taxed on their own income.

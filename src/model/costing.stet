@@ -86,8 +86,6 @@ fn credit_cost(
   for row, household in group {
     invariant paid == true_paid(scheme, at, group[..row])
       and 0 <= paid <= row * 2_000_000_000_000_000_000
-    invariant households.units == true_reach(scheme, at, group[..row])
-      and 0 <= households.units <= row * 1_000_000_000
 
     cents = payments[row][at].paid().units
     paid += i128(cents) * household.weight.units

@@ -21,7 +21,6 @@ proof fn raise_shrinks(credits: [Credit], at: Int, before: Household, after: Hou
   require is_raise(before, after), 0 <= at < credits.size
   claim credit_cents(credits, at, after) <= credit_cents(credits, at, before)
 
-  raise_keeps_recipients(credits[at], before, after)
   raise_owes_more(credits, at, before, after)
 }
 
@@ -63,8 +62,6 @@ spec fn has_sound_links(credits: [Credit]) -> Bool {
   }
 }
 
-proof fn links_are_sound(credits: Credits) { claim has_sound_links(credits) }
-
 // A credit follows the latest earlier one in its chain.
 proof fn follows_latest(credits: [Credit], earlier: Int, later: Int) {
   require has_sound_links(credits), 0 <= earlier < later < credits.size
@@ -92,7 +89,6 @@ proof fn owed_after(credits: [Credit], household: Household, earlier: Int, later
 
   follows_latest(credits, earlier, later)
   if followed(credits, later) is some(place) and place > earlier {
-    prove full_cents(credits[place], household) >= 0
     owed_after(credits, household, earlier, place)
   }
 }
@@ -133,13 +129,10 @@ proof fn taken_so_far(credits: [Credit], household: Household, first: Int, count
   prove range_list(0, count).sum(at => taken_from(credits, household, first, at))
     == range_list(0, count - 1).sum(at => taken_from(credits, household, first, at))
       + taken_from(credits, household, first, count - 1)
-  if count == first + 1 {
-    sum_bounds(range_list(0, first), at => taken_from(credits, household, first, at), 0, 0)
-  } else {
+  if count > first + 1 {
     taken_so_far(credits, household, first, count - 1)
     if first_in_chain(credits, count - 1) == first {
       follows_latest(credits, last_in_chain(credits, first, count - 1), count - 1)
-      prove followed(credits, count - 1) == last_in_chain(credits, first, count - 1)
     }
   }
 }

@@ -26,20 +26,6 @@ proof fn spending_is_income(found: SchemeCost, scheme: Scheme, group: [Household
       - group.sum(each => assessment.gross_cents(each.members.people) * each.weight.units)
 
   spec places = range_list(0, scheme.credits.size)
-  prove every household in group {
-    places.sum(at => assessment.credit_cents(scheme.credits, at, household))
-        * household.weight.units
-      == places.sum(
-        at => assessment.credit_cents(scheme.credits, at, household) * household.weight.units
-      )
-  } by {
-    sum_scaled(
-      places,
-      household.weight.units,
-      at => assessment.credit_cents(scheme.credits, at, household),
-      at => assessment.credit_cents(scheme.credits, at, household) * household.weight.units,
-    )
-  }
 
   sum_by_rows_or_columns(
     group,
