@@ -35,6 +35,7 @@ On a new database, this adds an analyst, compares two schemes and publishes the 
     api /comparisons --json '{"population_id": 1, "baseline_id": 1, "proposal_id": 2}'
 
     api /comparisons/1/tables
+    api /comparisons/1/costing
     api '/comparisons/1/households?region=otago&outcome=winner'
     api '/comparisons/1/working?reference=a'
     api /comparisons/1/publication --json '{"title": "A child credit"}'
@@ -51,16 +52,18 @@ An admin may do all that an analyst may, and an analyst all that an adviser may.
 | Analyst | `GET`, `DELETE /schemes/:id`, `/populations/:id`, `/comparisons/:id` | Shows or deletes one |
 | Analyst | `GET /populations/:id/households` | Lists households as they were loaded |
 | Analyst | `GET /comparisons/:id/tables` | The total and the three breakdowns, with sample sizes |
+| Analyst | `GET /comparisons/:id/costing` | Each scheme's tax, what each credit pays and to how many, and the cost |
 | Analyst | `GET /comparisons/:id/households` | Each household's tenth and incomes, poorest first |
-| Analyst | `GET /comparisons/:id/working?reference=…` | Each person's tax and each credit, under both schemes |
+| Analyst | `GET /comparisons/:id/working?reference=…` | Each person's tax, and each credit's `full`, `abated` and `paid`, under both schemes |
 | Analyst | `POST /comparisons/:id/publication` | Publishes the tables |
 | Analyst | `DELETE /publications/:id` | Withdraws them |
 | Adviser | `GET /publications`, `/publications/:id` | Cost, winners, losers and unchanged. A withheld figure is `null` |
 | Anyone | `GET /healthz` | Says whether the server is up |
 
-To drill into a group, give a comparison's `tables` or `households` any of `tenth` (1 is the poorest),
-`family_type`, `region` and `outcome` (`winner`, `loser` or `unchanged`). Lists take `limit`, and
-`after` with the last reply's `next`. A write that's repeated with its `Idempotency-Key` is done once.
+To drill into a group, give a comparison's `tables`, `costing` or `households` any of `tenth` (1 is the
+poorest), `family_type`, `region` and `outcome` (`winner`, `loser` or `unchanged`). Lists take `limit`,
+and `after` with the last reply's `next`. A write that's repeated with its `Idempotency-Key` is done
+once.
 
 A name in a query that its route doesn't take gets 400 with that name in `field`, and so does an empty
 filter. Case matters, and a 401 or a 403 comes first. An empty `after` means the first page, and
@@ -72,6 +75,7 @@ filter. Case matters, and a 401 or a 403 comes first. An empty `after` means the
 - A credit pays `amount` `per` `adult`, `child` (under 18) or `household`, less `abatement_rate` of the
   income over `threshold`, rounded down. An adult's shrinks with their own income. The others shrink
   with the household's, and its children's amounts shrink as one sum.
+- A person may have `hours`, which are whole paid hours a week, from 0 to 168. Left out, they count as 0.
 - Households are ranked by baseline income after tax and credits, divided by 1 for the oldest person,
   plus 0.5 for each other aged 14 or over and 0.3 for each younger one. That's rounded down to a cent,
   and ties go by reference. Each goes whole into the tenth that holds the middle of its weight.
@@ -79,6 +83,38 @@ filter. Case matters, and a 401 or a 403 comes first. An empty `after` means the
   negative if a proposal raises money. It has four decimal places, and is never rounded.
 - Family types are `single`, `couple`, `sole_parent`, `couple_with_children` and `other`. Regions are
   New Zealand's sixteen, written as `auckland`, `hawkes_bay` or `manawatu_whanganui`.
+
+### Who gets a credit
+A credit may have any of these, and every condition that's given has to be met.
+
+| Field | What it does |
+|-|-|
+| `min_age`, `max_age` | From 0 to 130, inclusive. Only adults or children of those ages count, and a `household` credit pays once if anyone is. Ages that no recipient could have are refused |
+| `min_hours` | An `adult` credit needs that many of the adult's own. The others need that many from all the household's adults together |
+| `family_types` | A list of one or more. Other types get nothing |
+| `first_amount` | For a `child` credit only. One child who counts gets it in place of `amount` |
+
+### Shrinking in turn
+A credit may give `abates_after`, another credit's name, in place of `threshold` and `abatement_rate`:
+
+    [{"name": "Family", "per": "child", "amount": 6000, "first_amount": 7500,
+      "threshold": 40000, "abatement_rate": 0.25},
+     {"name": "In-work", "per": "household", "amount": 5000, "max_age": 17, "min_hours": 20,
+      "abates_after": "Family"}]
+
+That makes a chain. Its first credit's threshold and rate set what's to be taken back, rounded down once.
+That comes off each credit in turn until it pays nothing, and the rest passes to the next. A credit that
+the household doesn't qualify for passes everything on, even if it's the first.
+
+The name has to belong to just one of the scheme's credits, earlier in its list. Neither credit may be
+per `adult`, and no two may follow the same one. A scheme that breaks a rule gets 400, with a `field`
+that begins with the first faulty credit's place, as in `credits[1].abates_after`.
+
+### The costing
+A costing has `baseline`, `proposal` and `cost`. Each scheme has its weighted `tax` before credits, and
+all its `credits` in order. Each of those has its `name`, the weighted dollars `paid`, and the weighted
+`households` that it pays at least a cent. Dollars have four places, and are never rounded. If a `tax` or
+a `paid` would be over $100 trillion, the costing gets 422, and the comparison stays usable.
 
 ## What an adviser can still work out
 Withholding doesn't make a figure secret, so it suits invented households and wouldn't do for real ones.
@@ -102,8 +138,12 @@ These hold for every input to the functions in src/model.
 Tax and credits:
 - A person's tax is each band's rate on the income in that band. It's never negative or more than the
   income, and before credits, earning more never lowers the tax or leaves less.
-- Each credit pays what its formula says, on the income that it's meant to look at. It's never negative
-  or over its full amount, and never grows when anyone in the household earns more.
+- Each credit pays what its formula says, for those who meet its conditions, and on the income that it's
+  meant to look at. It's never negative or over its full amount, and never grows when anyone in the
+  household earns more for the same hours.
+- A chain never takes back more than its first credit's rate on the income over its threshold, and no
+  credit shrinks while an earlier one in its chain still pays.
+- A credit with no conditions, `first_amount` or `abates_after` pays what it did before those were added.
 - A household's net income, and that income adjusted for its size, are as "The model" says.
 
 Comparing:
@@ -118,6 +158,12 @@ The tables, for a comparison that's within the limit of $100 trillion:
 - Each row has its own group's name, and all of that group's households and no others. Every breakdown
   adds up to the total's cost, gains, losses, winners, losers and unchanged.
 - An average change is within half a cent of the true one.
+
+The costing:
+- Each scheme's tax, and each credit's dollars and households, are the exact weighted sums for the group.
+  It's refused if a tax or a credit is over $100 trillion, and not otherwise.
+- The rise in credits less the rise in tax is its cost. That's also the cost in the group's tables, given
+  that the outcomes and the households are the same group's. Finding those is only tested.
 
 The advisers' tables:
 - Each figure is the true one, for a group with enough sample households, and comes from either none or
@@ -149,6 +195,9 @@ sends what they return.
   tenth, stop a `truncate`, or go back over rows that were saved before these rules were added.
 
 ### Only tested
+- Which schemes are refused, and which credit is named for it.
+- That a costing reads the households of the group that was asked for, including in a comparison that an
+  older build saved, and that its `cost` can't overflow.
 - That the order of loading makes no difference, that a family type fits the ages, and that a covering
   row is the smallest.
 - That drilling by `outcome` picks the households that the tables count. Both take the limits of a

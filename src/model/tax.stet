@@ -73,6 +73,7 @@ pub fn Credit.fault(self, earlier: [Credit], names: [Text]) -> Fault? {
   none
 }
 
+// The message leaves out faults, since the route that adds a scheme reports those itself.
 pub type Credits = List<Credit>
   where it.size <= 20 and every at in 0..it.size {
     it[at].fault(it[..at], it.map(credit => Text(credit.name))) is none
