@@ -1,10 +1,11 @@
 # Notes
 
 ## Open questions
-- May a later credit share the name that an `abates_after` gives? The ticket says that the name "must
-  match exactly one of the scheme's credits, earlier in its list". That's read as one in the whole
-  scheme, so it's refused, and the credit with the `abates_after` is at fault. Allowing it later would
-  break no saved scheme.
+- Is it acceptable that a large island's subtotal is sometimes withheld? The ticket withholds only an
+  island that has too few sample households. But a subtotal less its shown regions gives its withheld
+  regions together, and those may be just a few households, as when Nelson's 10 cover Northland's 2.
+  Rule 6 forbids that, and the ticket lets no region's row change, so the subtotal gives way, as "Other
+  rules" says. Choosing covers within each island would show more subtotals, and fewer regions.
 
 ## What must always hold
 1. Each person pays each band's rate on just the part of their income that's in that band.
@@ -17,6 +18,7 @@
 6. An adviser is never sent a cell that's based on too few sample households, and can't get one by
    subtracting a table's other rows from its total, even by counting a tenth where nobody's income
    changes as a tenth of the population, all unchanged. A remainder of zero is the one exception.
+   The island subtotals are part of the table by region, both as rows and as totals of their regions.
 7. Advisers see published tables, and nothing else.
 8. A token that's been replaced or revoked does nothing more, even in a request that's still being sent.
    A request that the database has already begun may finish.
@@ -27,6 +29,9 @@
     in that group's tables.
 12. A scheme with no conditions, `first_amount` or `abates_after` gives the figures that it did before
     those were added.
+13. Each island's figures, but for its average, are exactly the sums of its regions' true figures, and
+    the two islands add up exactly to the total.
+14. The island subtotals change no other row, for analysts or for advisers.
 
 ## Other rules
 - Analysts are one team, and any of them may read, publish, withdraw or delete anything.
@@ -43,6 +48,8 @@
   or for a credit's optional field, is the same as leaving it out.
 - A credit that follows one that's per `adult` is the one at fault. If a scheme's name or bands are
   faulty too, `field` may name those in place of a credit.
+- A scheme is refused if a later credit repeats the name that an `abates_after` gives. The credit with
+  the `abates_after` is the one at fault.
 - Each tenth holds a tenth of the weighted households, and not of the people.
 - A group that's drilled into keeps the whole population's tenths.
 - A query that gives a value with no name, as in `?=otago`, gets 400 with no `field`.
@@ -60,6 +67,9 @@
   withheld. Winners, losers and unchanged households may each need such a row.
 - Then, in the table by tenth, if any row whose counts are withheld has no sample household whose income
   changes, every row whose counts are withheld has its cost withheld too. An empty tenth is such a row.
+- An island's cost, or its counts, are also withheld if subtracting its shown regions would expose a few
+  households. If the total shows that figure, the other island's is withheld too, since it would give
+  the first. As in any table, a cost of 0 that's left for just a few households exposes them.
 - The limits are 50,000 households and 64 MiB for a population, 20 people in a household, 50 bands and
   20 credits in a scheme, $1 billion for an income or a threshold, $1 million for a credit, and 10
   million for a weight.
