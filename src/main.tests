@@ -9,7 +9,7 @@ import server/db { Schema }
 import server/scenarios { Reply, TestClient, anonymous, as_user, kill, start, wait }
 import server/test_db
 import server/two_worlds
-import ./model/household { FamilyType }
+import ./model/household { FamilyType, Region }
 
 with scenarios
 
@@ -963,6 +963,80 @@ test "a rise that takes in exactly the top tenth withholds nothing of any tenth"
     shown = published_rise(180_000)
     for number in 1..=9 { expect tenth(shown, number) == all_unchanged }
     expect tenth(shown, 10) == "-2100000.0000 0.00 2000.00 0.00"
+  })
+}
+
+// ## Island subtotals
+
+// Each group has its region, its number of households, and the weight and income of each. An income
+// of $30,000 gains $1,000, one of $40,000 is unchanged, and one of $60,000 loses $2,000.
+fn compare_groups(analyst: TestClient, groups: [(Region, Size, Str, Int)]) -> Int {
+  households = groups.flat_map(((region, count, weight, income)) => {
+    List.filled_by(count, at => {
+      household("{region.name} {income} {at}", weight, region.name, "single", [(40, income)])
+    })
+  })
+
+  population = add_population(analyst, households).int_at("id")
+  baseline = add_scheme(analyst, flat_20).int_at("id")
+  proposal = add_scheme(analyst, `[{"from":0,"rate":0.1},{"from":20000,"rate":0.3}]`).int_at("id")
+  post_comparison(analyst, population, baseline, proposal).int_at("id")
+}
+
+const both_islands: List<(Region, Size, Str, Int)> = [
+  (:auckland, 20, "100", 30_000),
+  (:auckland, 10, "50", 60_000),
+  (:northland, 6, "10.5", 30_000),
+  (:wellington, 6, "20", 30_000),
+  (:canterbury, 10, "30", 40_000),
+  (:canterbury, 12, "25", 60_000),
+  (:nelson, 5, "10", 30_000),
+  (:marlborough, 5, "8", 30_000),
+]
+
+fn compare_one_in_each_region(analyst: TestClient) -> Int {
+  compare_groups(analyst, Region.all.map(region => (region, 1, "1", 30_000)))
+}
+
+test "the island subtotals match figures worked by hand" {
+  with_server(() => {
+    ann = add_user("ann", :analyst)
+    tables = ann.get("/comparisons/{compare_groups(ann, both_islands)}/tables")
+    expect tables.json_at("total.cost") == "673000.0000" and tables.int_at("by_region.size") == 16
+    expect tables.json_at("island_subtotals")
+      == `[{"group":"north_island","households":2683.00,"winners":2183.00,"losers":500.00,`
+        + `"unchanged":0.00,"gains":2183000.0000,"losses":1000000.0000,"cost":1183000.0000,`
+        + `"average_change":440.92,"sample":{"winners":32,"losers":10,"unchanged":0}},`
+        + `{"group":"south_island","households":690.00,"winners":90.00,"losers":300.00,`
+        + `"unchanged":300.00,"gains":90000.0000,"losses":600000.0000,"cost":-510000.0000,`
+        + `"average_change":-739.13,"sample":{"winners":10,"losers":12,"unchanged":10}}]`
+
+    spread = ann.get("/comparisons/{compare_one_in_each_region(ann)}/tables")
+    expect column(spread, "island_subtotals", "winners") == "9.00 7.00"
+    expect column(spread, "island_subtotals", "cost") == "9000.0000 7000.0000"
+  })
+}
+
+test "the four filters apply to the island subtotals, and an island isn't a filter" {
+  with_server(() => {
+    ann = add_user("ann", :analyst)
+    path = "/comparisons/{compare_groups(ann, both_islands)}/tables"
+    for (query, field, expected) in [
+      ("outcome=loser", "losers", "500.00 300.00"),
+      ("outcome=loser", "cost", "-1000000.0000 -600000.0000"),
+      ("region=nelson", "winners", "0.00 50.00"),
+      ("region=nelson", "cost", "0.0000 50000.0000"),
+      ("region=nelson", "average_change", "null 1000.00"),
+      ("tenth=1", "households", "300.00 0.00"),
+      ("family_type=couple", "households", "0.00 0.00"),
+    ] {
+      expect column(ann.get("{path}?{query}"), "island_subtotals", field) == expected
+    }
+
+    nelson = ann.get("{path}?region=nelson")
+    expect nelson.json_at("island_subtotals.0")
+      == nelson.json_at("by_region.0").replace("northland", "north_island")
+    expect is_refused_for(ann.get("{path}?island=south_island"), "island")
   })
 }
 

@@ -101,6 +101,7 @@ data TablesView is Json {
   by_tenth: List<RowView>,
   by_family_type: List<RowView>,
   by_region: List<RowView>,
+  island_subtotals: List<RowView>,
 }
 
 fn show_tables(analyst: Analyst, edit tx: Tx, id: Int, group: Group) -> TablesView {
@@ -115,6 +116,7 @@ fn tables_view(tables: Tables) -> TablesView {
     by_tenth: row_views(:tenth, tables.by_tenth),
     by_family_type: row_views(:family_type, tables.by_family_type),
     by_region: row_views(:region, tables.by_region),
+    island_subtotals: row_views(:island, tables.by_island),
   }
 }
 

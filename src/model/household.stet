@@ -26,6 +26,15 @@ pub type Region =
 pub Region is Json
 pub Region is Row
 
+pub type Island = north_island | south_island
+
+pub table Region.island(self) -> Island {
+  :northland or :auckland or :waikato or :bay_of_plenty or :gisborne => :north_island
+  :hawkes_bay or :taranaki or :manawatu_whanganui or :wellington     => :north_island
+  :tasman or :nelson or :marlborough or :west_coast                  => :south_island
+  :canterbury or :otago or :southland                                => :south_island
+}
+
 pub type FamilyType = single | couple | sole_parent | couple_with_children | other
 pub FamilyType is Json
 pub FamilyType is Row

@@ -2,7 +2,7 @@
 part proofs/tallies
 
 import ./amounts { Dollars, Weighted, WeightedDollars, max_households }
-import ./household { FamilyType, Household, Region }
+import ./household { FamilyType, Household, Island, Region }
 import ./outcomes { Outcome }
 import ./tax { Scheme }
 
@@ -161,13 +161,14 @@ fn total(outcomes: [Outcome]) -> Tally {
   tally
 }
 
-pub type Breakdown = tenth | family_type | region
+pub type Breakdown = tenth | family_type | region | island
 
 pub spec fn Breakdown.row_count(self) -> Int {
   match self {
     :tenth => 10
     :family_type => FamilyType.all.size
     :region => Region.all.size
+    :island => Island.all.size
   }
 }
 
@@ -177,6 +178,7 @@ spec fn Breakdown.has_in_row(self, at: Int, outcome: Outcome) -> Bool {
     :tenth => outcome.tenth == at + 1
     :family_type => FamilyType.all.get(at) == outcome.family_type
     :region => Region.all.get(at) == outcome.region
+    :island => Island.all.get(at) == outcome.region.island()
   }
 }
 
@@ -188,6 +190,7 @@ pub spec fn Breakdown.is_name_of_row(self, at: Int, name: Str) -> Bool {
         :tenth => name == signed_decimal(outcome.tenth)
         :family_type => name == outcome.family_type.name
         :region => name == outcome.region.name
+        :island => name == outcome.region.island().name
       }
     }
   }
@@ -202,6 +205,7 @@ pub fn Breakdown.groups(self) -> List<Text> {
     :tenth => List.filled_by(10, at => "{at + 1}")
     :family_type => FamilyType.all.map(family_type => Text(family_type.name))
     :region => Region.all.map(region => Text(region.name))
+    :island => Island.all.map(island => Text(island.name))
   }
 }
 
@@ -213,6 +217,7 @@ fn Breakdown.row_of(self, outcome: Outcome) -> Size {
     :tenth => outcome.tenth - 1
     :family_type => Int(outcome.family_type)
     :region => Int(outcome.region)
+    :island => Int(outcome.region.island())
   }
 }
 
@@ -265,12 +270,15 @@ pub type Tables {
   pub readonly by_tenth: List<Tally>,
   pub readonly by_family_type: List<Tally>,
   pub readonly by_region: List<Tally>,
+  pub readonly by_island: List<Tally>,
 }
   // Every breakdown gives the same total cost, winners, losers and unchanged households.
   claim adds_up(@by_tenth, @total), adds_up(@by_family_type, @total), adds_up(@by_region, @total)
+  claim adds_up(@by_island, @total)
   claim @by_tenth.size == Breakdown.tenth.row_count()
   claim @by_family_type.size == Breakdown.family_type.row_count()
   claim @by_region.size == Breakdown.region.row_count()
+  claim @by_island.size == Breakdown.island.row_count()
 
 pub fn tabulate(outcomes: [Outcome]) -> Tables {
   require can_tally(outcomes)
@@ -289,11 +297,13 @@ pub fn tabulate(outcomes: [Outcome]) -> Tables {
   claim Breakdown.tenth.divides(outcomes, result.by_tenth)
   claim Breakdown.family_type.divides(outcomes, result.by_family_type)
   claim Breakdown.region.divides(outcomes, result.by_region)
+  claim Breakdown.island.divides(outcomes, result.by_island)
 
   Tables {
     total: total(outcomes),
     by_tenth: Breakdown.tenth.rows(outcomes),
     by_family_type: Breakdown.family_type.rows(outcomes),
     by_region: Breakdown.region.rows(outcomes),
+    by_island: Breakdown.island.rows(outcomes),
   }
 }

@@ -34,7 +34,9 @@ test "a household is counted in the row that has its group's name" (
     breakdown.groups()[at]
   })
 
-  expect names.join(" ") == "{tenth} {family_type.name} {region.name}"
+  // The regions are listed from north to south.
+  island = if Int(region) <= Int(Region.wellington) { "north_island" } else { "south_island" }
+  expect names.join(" ") == "{tenth} {family_type.name} {region.name} {island}"
 }
 
 test "gains and losses that could overflow are noticed, even if they cancel out" {
