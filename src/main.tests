@@ -1040,6 +1040,89 @@ test "the four filters apply to the island subtotals, and an island isn't a filt
   })
 }
 
+fn as_published(analyst: TestClient, comparison: Int) -> Reply {
+  add_user("vic", :adviser).get("/publications/{publish(analyst, comparison).int_at("id")}")
+}
+
+fn shown_regions(shown: Reply) -> List<Region> {
+  Region.all.filter(region => figures(shown, "by_region.{Int(region)}") != all_withheld)
+}
+
+const both_islands_published: Text = `[{"group":"north_island","cost":1183000.0000,"winners":2183.00,"losers":500.00,"unchanged":0.00},`
+  + `{"group":"south_island","cost":-510000.0000,"winners":90.00,"losers":300.00,"unchanged":300.00}]`
+
+test "a published subtotal counts the regions that are withheld" {
+  with_server(() => {
+    ann = add_user("ann", :analyst)
+    shown = as_published(ann, compare_groups(ann, both_islands))
+    expect shown_regions(shown) == [:auckland, :canterbury]
+    expect shown.json_at("tables.island_subtotals") == both_islands_published
+  })
+}
+
+test "an island with every household has the total's figures, and the empty one is withheld" {
+  with_server(() => {
+    ann = add_user("ann", :analyst)
+    shown = as_published(ann, compare_groups(ann, both_islands[..2]))
+    for row in ["total", "island_subtotals.0"] {
+      expect figures(shown, row) == "1000000.0000 2000.00 500.00 0.00"
+    }
+
+    expect figures(shown, "island_subtotals.1") == all_withheld
+  })
+}
+
+test "two small islands are withheld, though their total is shown" {
+  with_server(() => {
+    ann = add_user("ann", :analyst)
+    shown = as_published(ann, compare_one_in_each_region(ann))
+    expect figures(shown, "total") == "16000.0000 16.00 0.00 0.00"
+    for at in 0..2 {
+      expect figures(shown, "island_subtotals.{at}") == all_withheld
+    }
+  })
+}
+
+// Northland's 2 would be the North less Auckland, or the total less the South and Auckland.
+test "neither subtotal gives away a small region whose cover is on the other island" {
+  with_server(() => {
+    ann = add_user("ann", :analyst)
+    comparison = compare_groups(ann, [
+      (:northland, 2, "1", 30_000),
+      (:auckland, 20, "1", 30_000),
+      (:nelson, 10, "1", 30_000),
+      (:canterbury, 20, "1", 30_000),
+    ])
+
+    shown = as_published(ann, comparison)
+    expect figures(shown, "total") == "52000.0000 52.00 0.00 0.00"
+    expect shown_regions(shown) == [:auckland, :canterbury]
+    for at in 0..2 {
+      expect figures(shown, "island_subtotals.{at}") == all_withheld
+    }
+  })
+}
+
+test "a publication that was saved without subtotals gets them only by being published again" {
+  with_server(() => {
+    ann = add_user("ann", :analyst)
+    tables = as_published(ann, compare_groups(ann, both_islands)).json_at("tables")
+    older = compare_groups(ann, both_islands)
+    expect status_of([
+      """
+        insert into publication (comparison_id, title, tables)
+        select {older}, title, tables - 'island_subtotals' from publication
+        """,
+    ]) == 200
+
+    expect not ann.get("/publications/2").contains("island")
+    expect ann.get("/publications/2").json_at("tables")
+      == tables.replace(`,"island_subtotals":` + both_islands_published, "")
+    expect ann.delete("/publications/2").status() == 204
+    expect as_published(ann, older).json_at("tables") == tables
+  })
+}
+
 // ## Queries
 
 fn is_refused_for(reply: Reply, field: Str) -> Bool {
@@ -1209,11 +1292,11 @@ fn with_minimum_of_two(scene: fn()) {
   test_db.run(main, database.Migrations.steps, settings: ["MIN_SAMPLE=2"], scene)
 }
 
-// Otago's one household is withheld, and Nelson's two cover it. The totals are the same whatever is
-// shifted from one to the other.
-fn shifted_by(dollars: Int) -> List<Text> {
+// This region's one household is withheld, and Nelson's two cover it. The totals are the same
+// whatever is shifted from one to the other.
+fn shifted_by(dollars: Int, region: Str) -> List<Text> {
   [
-    single("a", 110_000 + dollars, "otago"),
+    single("a", 110_000 + dollars, region),
     single("b", 110_000 - dollars, "nelson"),
     single("c", 110_000, "nelson"),
   ]
@@ -1221,13 +1304,14 @@ fn shifted_by(dollars: Int) -> List<Text> {
 
 test "nothing that an adviser is sent depends on a withheld cost" {
   set_time_limit(5m)
+  region = each("otago", "northland")
   two_worlds.run(with_minimum_of_two, worlds => {
     (ann, vic) = (add_user("ann", :analyst), add_user("vic", :adviser))
     population = worlds.secretly_either(
       owner: ann,
       outsiders: [vic],
-      () => add_population(ann, shifted_by(0)),
-      () => add_population(ann, shifted_by(1_000)),
+      () => add_population(ann, shifted_by(0, region)),
+      () => add_population(ann, shifted_by(1_000, region)),
     )
 
     baseline = add_scheme(ann, flat_20).int_at("id")

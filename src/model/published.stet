@@ -24,6 +24,9 @@ pub type PublishedTables {
   pub readonly by_tenth: List<PublishedRow>,
   pub readonly by_family_type: List<PublishedRow>,
   pub readonly by_region: List<PublishedRow>,
+
+  // This is none in a publication that was saved before there were subtotals.
+  pub readonly island_subtotals: List<PublishedRow>?,
 }
 
 pub PublishedTables is Json { is_saved = true }
@@ -205,6 +208,7 @@ pub fn for_advisers(tables: Tables, least: MinSample) -> PublishedTables {
     by_tenth: published_rows(:tenth, tables.by_tenth, tables.total, least),
     by_family_type: published_rows(:family_type, tables.by_family_type, tables.total, least),
     by_region: published_rows(:region, tables.by_region, tables.total, least),
+    island_subtotals: published_islands(tables, least),
   }
 }
 
@@ -255,6 +259,17 @@ fn published_rows(
   }
 
   found
+}
+
+fn published_islands(tables: Tables, least: MinSample) -> List<PublishedRow> {
+  groups = Breakdown.island.groups()
+  islands = tables.by_island.map(row => Sample.of(row))
+  regions = tables.by_region.map(row => Sample.of(row))
+  costs = withholding.shown_islands(islands, regions, Sample.of(tables.total), :cost, least)
+  counts = withholding.shown_islands(islands, regions, Sample.of(tables.total), :counts, least)
+  List.filled_by(islands.size, at => {
+    published_row(groups[at], tables.by_island[at], costs[at] is not none, counts[at] is not none)
+  })
 }
 
 fn published_row(group: Str, tally: Tally, shows_cost: Bool, shows_counts: Bool) -> PublishedRow {

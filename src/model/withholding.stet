@@ -2,6 +2,7 @@
 // decides can't give away a weight or an amount.
 part proofs/withholding
 
+import ./household { Island, Region }
 import ./tallies { SampleSize, Tally }
 
 // The fewest sample households that a published figure may be based on.
@@ -257,6 +258,47 @@ pub fn shown_tenth_costs(
   }
 
   costs
+}
+
+// Returns each island, or none if this figure of it is withheld. The regions' covers are chosen for
+// the whole country, so an island less its shown regions may leave just a few households. It's then
+// withheld, and so is the other island if that could be subtracted from the total.
+pub fn shown_islands(
+  islands: [Sample],
+  regions: [Sample],
+  total: Sample,
+  figure: Figure,
+  least: MinSample,
+) -> List<Sample?> {
+  proved require islands.size == Island.all.size and regions.size == Region.all.size
+  proved require add_up(regions, total)
+
+  shown = shown_rows(regions, total, figure, least)
+  exposes = Island.all.map(island => would_expose(island, regions, shown, figure, least))
+  withholds_both = exposes.has(true) and if_enough(total, figure, least) is not none
+  List.filled_by(islands.size, at => {
+    if exposes[at] or withholds_both { none } else { if_enough(islands[at], figure, least) }
+  })
+}
+
+// Whether an island's withheld regions together have just a few households behind this figure.
+fn would_expose(
+  island: Island,
+  regions: [Sample],
+  shown: [Sample?],
+  figure: Figure,
+  least: MinSample,
+) -> Bool {
+  Basis.all.any(basis => {
+    figure.rests_on(basis) and is_too_few(withheld_in(island, regions, shown, basis), least)
+  })
+}
+
+fn withheld_in(island: Island, regions: [Sample], shown: [Sample?], basis: Basis) -> Int {
+  Region.all.sum(region => {
+    at = Int(region)
+    if region.island() == island and shown[at] is none { regions[at].count(basis) } else { 0 }
+  })
 }
 
 // The position of the smallest shown row that has any households of this kind.

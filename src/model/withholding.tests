@@ -76,6 +76,48 @@ test "so does a tenth that's small or empty, even if the total's counts are with
   expect tenth_costs([(0, 0, 4), (15, 0, 0), (20, 0, 0), (0, 17, 3)]) == "--+-"
 }
 
+// The same, for the two islands. Each is given its first few regions, and the rest are empty.
+fn island_pattern(north: [Group], south: [Group], figure: Figure) -> Text {
+  var regions = List.filled(16, total_of([]))
+  for at, sample in north { regions[Int(Region.northland) + at] = total_of([sample]) }
+  for at, sample in south { regions[Int(Region.tasman) + at] = total_of([sample]) }
+  shown_islands([total_of(north), total_of(south)], regions, total_of(north + south), figure, 10)
+    .map(row => if row is none { "-" } else { "+" })
+    .join("")
+}
+
+test "ten households in an island's withheld regions are enough, and nine withhold both islands" {
+  figure = each(Figure.all)
+  ten: List<Group> = [(20, 0, 0), (5, 0, 0), (5, 0, 0)]
+  nine: List<Group> = [(20, 0, 0), (5, 0, 0), (4, 0, 0)]
+  expect island_pattern(ten, ten, figure) == "++"
+  expect island_pattern(ten, [(20, 0, 0)], figure) == "++"
+  expect island_pattern(nine, ten, figure) == "--" and island_pattern(ten, nine, figure) == "--"
+}
+
+test "a small island withholds the other, and an empty one doesn't" {
+  figure = each(Figure.all)
+  expect island_pattern([(20, 0, 0), (10, 0, 0)], [(3, 0, 0)], figure) == "--"
+  expect island_pattern([(20, 0, 0), (10, 0, 0)], [], figure) == "+-"
+}
+
+test "an island's cost and its counts are withheld separately" {
+  regions: List<Group> = [(20, 5, 0), (20, 20, 0)]
+  expect island_pattern(regions, regions, :counts) == "--"
+  expect island_pattern(regions, regions, :cost) == "++"
+}
+
+test "an island's cost is withheld if it leaves a few changed households, or a few of any kind" {
+  south: List<Group> = [(5, 0, 0), (5, 0, 0)]
+  expect island_pattern([(20, 0, 0), (3, 0, 25)], south, :cost) == "--"
+  expect island_pattern([(20, 0, 0), (0, 0, 3)], south, :cost) == "--"
+}
+
+test "each island stands alone when the total is withheld" {
+  expect island_pattern([(20, 0, 0)], [(20, 1, 0)], :counts) == "+-"
+  expect island_pattern([(20, 0, 0), (2, 0, 0)], [(20, 1, 0)], :counts) == "--"
+}
+
 test "little is withheld besides the rows that are too small" (
   samples: List<Group>,
   figure: Figure,
