@@ -12,6 +12,7 @@ URL, ADMIN = os.environ["URL"], "a token for the full-size test"
 REGIONS = """northland auckland waikato bay_of_plenty gisborne hawkes_bay taranaki
     manawatu_whanganui wellington tasman nelson marlborough west_coast canterbury otago
     southland""".split()
+ISLANDS = {"north_island": REGIONS[:9], "south_island": REGIONS[9:]}
 SHAPES = {"single": (1, 0), "couple": (2, 0), "sole_parent": (1, 2),
           "couple_with_children": (2, 3), "other": (3, 1)}
 BREAKDOWNS = ["tenth", "family_type", "region"]
@@ -167,6 +168,16 @@ def sample_behind(figure, group):
     return sum(one["change"].compare(0) in signs for one in group)
 
 
+def living_in(regions, group):
+    return [one for one in group if one["region"] in regions]
+
+
+def singles_out(figure, group):
+    sizes = ([len(group), sample_behind("cost", group)] if figure == "cost" else
+             [sample_behind(count, group) for count in ["winners", "losers", "unchanged"]])
+    return any(0 < size < 10 for size in sizes)
+
+
 # The checks
 
 def check_tables(tables, expected):
@@ -177,6 +188,9 @@ def check_tables(tables, expected):
         assert sum(row["cost"] for row in rows) == tables["total"]["cost"]
         for row in rows:
             assert figures([one for one in expected if one[breakdown] == row["group"]]).items() <= row.items(), row
+    assert [row["group"] for row in tables["island_subtotals"]] == list(ISLANDS)
+    for row in tables["island_subtotals"]:
+        assert figures(living_in(ISLANDS[row["group"]], expected)).items() <= row.items(), row
 
 
 def check_costing(costing, group, schemes):
@@ -204,6 +218,18 @@ def check_published(tables, expected):
                     assert row[figure] == figures(group)[figure], row
                     assert len(group) >= 10 and not 0 < sample_behind(figure, group) < 10, row
             assert len(hidden) < len(expected) and not 0 < sample_behind(figure, hidden) < 10
+
+
+def check_published_islands(tables, expected):
+    assert [row["group"] for row in tables["island_subtotals"]] == list(ISLANDS)
+    for figure in ["cost", "winners", "losers", "unchanged"]:
+        hidden = living_in([row["group"] for row in tables["by_region"] if row[figure] is None], expected)
+        exposed = [name for name, regions in ISLANDS.items() if singles_out(figure, living_in(regions, hidden))]
+        for row in tables["island_subtotals"]:
+            group = living_in(ISLANDS[row["group"]], expected)
+            is_withheld = (len(group) < 10 or singles_out(figure, group) or row["group"] in exposed
+                           or exposed and tables["total"][figure] is not None)
+            assert row[figure] == (None if is_withheld else figures(group)[figure]), row
 
 
 def check_largest_request(analyst):
@@ -253,6 +279,7 @@ def check_top_rate_rise(analyst, adviser):
     assert tables["total"]["unchanged"] == 4_500_300
     shown = [(row["cost"], row["unchanged"]) for row in tables["by_tenth"]]
     assert shown == [(None, None)] + [(0, 500_000)] * 8 + [(None, None)], shown
+    assert [row["unchanged"] for row in tables["island_subtotals"]] == [None, 4_500_300]
 
 
 def check_realistic_population(analyst, adviser):
@@ -278,7 +305,9 @@ def check_realistic_population(analyst, adviser):
     page = call(analyst, "GET", path + "/households?limit=100")["items"]
     assert [one["reference"] for one in page] == [one["reference"] for one in expected[:100]]
     publication = add(path + "/publication", {"title": "A proposal"})
-    check_published(call(adviser, "GET", f"/publications/{publication}")["tables"], expected)
+    published = call(adviser, "GET", f"/publications/{publication}")["tables"]
+    check_published(published, expected)
+    check_published_islands(published, expected)
 
     def compare_again(_):
         again = f"/comparisons/{add('/comparisons', sources)}"
