@@ -265,6 +265,17 @@ pub spec fn adds_up(rows: [Tally], whole: Tally) -> Bool {
   }
 }
 
+// Whether each island's figures are the sums of its own regions'.
+spec fn are_subtotals(islands: [Tally], regions: [Tally]) -> Bool {
+  islands.size == Island.all.size and regions.size == Region.all.size and every island: Island {
+    every measure: Measure {
+      islands[Int(island)].amount(measure) == Region.all.sum(region => {
+        if region.island() == island { regions[Int(region)].amount(measure) } else { 0 }
+      })
+    }
+  }
+}
+
 pub type Tables {
   pub readonly total: Tally,
   pub readonly by_tenth: List<Tally>,
@@ -274,7 +285,7 @@ pub type Tables {
 }
   // Every breakdown gives the same total cost, winners, losers and unchanged households.
   claim adds_up(@by_tenth, @total), adds_up(@by_family_type, @total), adds_up(@by_region, @total)
-  claim adds_up(@by_island, @total)
+  claim adds_up(@by_island, @total), are_subtotals(@by_island, @by_region)
   claim @by_tenth.size == Breakdown.tenth.row_count()
   claim @by_family_type.size == Breakdown.family_type.row_count()
   claim @by_region.size == Breakdown.region.row_count()
@@ -299,11 +310,14 @@ pub fn tabulate(outcomes: [Outcome]) -> Tables {
   claim Breakdown.region.divides(outcomes, result.by_region)
   claim Breakdown.island.divides(outcomes, result.by_island)
 
+  by_region = Breakdown.region.rows(outcomes)
+  by_island = Breakdown.island.rows(outcomes)
+  proof islands_are_subtotals(outcomes, by_island, by_region)
   Tables {
     total: total(outcomes),
     by_tenth: Breakdown.tenth.rows(outcomes),
     by_family_type: Breakdown.family_type.rows(outcomes),
-    by_region: Breakdown.region.rows(outcomes),
-    by_island: Breakdown.island.rows(outcomes),
+    by_region,
+    by_island,
   }
 }

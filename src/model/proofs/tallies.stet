@@ -46,3 +46,37 @@ proof fn part_fits(
     measure,
   )
 }
+
+spec fn Breakdown.row_sum(self, at: Int, outcomes: [Outcome], measure: Measure) -> Int {
+  outcomes.sum(each => if @has_in_row(at, each) { share(each, measure) } else { 0 })
+}
+
+// Each of an island's households is in just one of its regions.
+proof fn island_is_its_regions(outcomes: [Outcome], island: Island, measure: Measure) {
+  claim Breakdown.island.row_sum(Int(island), outcomes, measure) == Region.all.sum(region => {
+    if region.island() == island {
+      Breakdown.region.row_sum(Int(region), outcomes, measure)
+    } else {
+      0
+    }
+  })
+
+  if outcomes.size > 0 {
+    island_is_its_regions(outcomes[..outcomes.size - 1], island, measure)
+  }
+}
+
+proof fn islands_are_subtotals(outcomes: [Outcome], islands: [Tally], regions: [Tally]) {
+  require Breakdown.island.divides(outcomes, islands), Breakdown.region.divides(outcomes, regions)
+  claim are_subtotals(islands, regions)
+
+  prove every island: Island {
+    every measure: Measure {
+      islands[Int(island)].amount(measure) == Region.all.sum(region => {
+        if region.island() == island { regions[Int(region)].amount(measure) } else { 0 }
+      })
+    }
+  } by {
+    island_is_its_regions(outcomes, island, measure)
+  }
+}
