@@ -3,6 +3,7 @@ part proofs/published
 
 import json { Json }
 import ./amounts { Weighted, WeightedDollars }
+import ./household { Island, Region }
 import ./tallies { Breakdown, Measure, Tables, Tally }
 import ./withholding { Figure, MinSample, Sample, is_well_based }
 
@@ -150,6 +151,72 @@ spec fn shows_enough(
   }) <= covers
 }
 
+// The sum of a measure over an island's regions that withhold this figure.
+spec fn withheld_on(
+  island: Island,
+  rows: [PublishedRow],
+  regions: [Tally],
+  figure: Figure,
+  measure: Measure,
+) -> Int {
+  if rows.size != Region.all.size or regions.size != Region.all.size { return 0 }
+  Region.all.sum(region => {
+    at = Int(region)
+    if region.island() != island or rows[at].shows(figure) {
+      0
+    } else {
+      regions[at].amount(measure)
+    }
+  })
+}
+
+// Whether an island's figure, less its shown regions', would single out a few sample households.
+spec fn leaves_a_few(
+  island: Island,
+  rows: [PublishedRow],
+  regions: [Tally],
+  figure: Figure,
+  least: Int,
+) -> Bool {
+  withholding.singles_out(
+    withheld_on(island, rows, regions, figure, :sample_winners),
+    withheld_on(island, rows, regions, figure, :sample_losers),
+    withheld_on(island, rows, regions, figure, :sample_unchanged),
+    figure,
+    least,
+  )
+}
+
+// Whether a reader is shown an island's figure, or can take the other island's from the total.
+spec fn is_known(
+  island: Island,
+  rows: [PublishedRow],
+  total: PublishedRow,
+  figure: Figure,
+) -> Bool {
+  rows.size == 2
+    and (rows[Int(island)].shows(figure)
+      or total.shows(figure) and rows[1 - Int(island)].shows(figure))
+}
+
+// Whether each island that's large enough shows this figure, unless that would give a few away.
+spec fn islands_show_enough(
+  rows: [PublishedRow],
+  regions: [PublishedRow],
+  tables: Tables,
+  figure: Figure,
+  least: Int,
+) -> Bool {
+  rows.size == Island.all.size and every island: Island {
+    rows[Int(island)].shows(figure)
+      == (is_well_based(tables.by_island[Int(island)], figure, least) and every told: Island {
+        if told == island or is_well_based(tables.total, figure, least) {
+          not leaves_a_few(told, regions, tables.by_region, figure, least)
+        }
+      })
+  }
+}
+
 spec fn are_named_for(rows: [PublishedRow], breakdown: Breakdown) -> Bool {
   rows.size == breakdown.row_count()
     and every at, row in rows { breakdown.is_name_of_row(at, row.group) }
@@ -197,6 +264,30 @@ pub fn for_advisers(tables: Tables, least: MinSample) -> PublishedTables {
       and shows_enough(:region, result.by_region, tables.by_region, tables.total, figure, least)
   }
 
+  spec islands = result.island_subtotals else []
+  claim are_named_for(islands, :island) and are_safe(islands, tables.by_island, least)
+
+  // No subtraction among the total, the islands and the regions singles out a few households.
+  claim every figure: Figure {
+    if result.total.shows(figure) { hide_each_other(islands, tables.by_island, figure, least) }
+  }
+
+  claim every figure: Figure {
+    every island: Island {
+      if is_known(island, islands, result.total, figure) {
+        not leaves_a_few(island, result.by_region, tables.by_region, figure, least)
+      }
+    }
+  }
+
+  claim every figure: Figure {
+    islands_show_enough(islands, result.by_region, tables, figure, least)
+  }
+
+  by_region = published_rows(:region, tables.by_region, tables.total, least)
+  island_subtotals = published_islands(tables, by_region, least)
+  proof islands_hide_each_other(island_subtotals, by_region, tables, :cost, least)
+  proof islands_hide_each_other(island_subtotals, by_region, tables, :counts, least)
   PublishedTables {
     min_sample: least,
     total: published_row(
@@ -207,8 +298,8 @@ pub fn for_advisers(tables: Tables, least: MinSample) -> PublishedTables {
     ),
     by_tenth: published_rows(:tenth, tables.by_tenth, tables.total, least),
     by_family_type: published_rows(:family_type, tables.by_family_type, tables.total, least),
-    by_region: published_rows(:region, tables.by_region, tables.total, least),
-    island_subtotals: published_islands(tables, least),
+    by_region,
+    island_subtotals,
   }
 }
 
@@ -261,12 +352,30 @@ fn published_rows(
   found
 }
 
-fn published_islands(tables: Tables, least: MinSample) -> List<PublishedRow> {
+fn published_islands(
+  tables: Tables,
+  by_region: [PublishedRow],
+  least: MinSample,
+) -> List<PublishedRow> {
+  proved require are_safe(by_region, tables.by_region, least)
+  claim never panics
+  claim are_named_for(result, :island) and are_safe(result, tables.by_island, least)
+  claim every figure: Figure {
+    islands_show_enough(result, by_region, tables, figure, least)
+  }
+
   groups = Breakdown.island.groups()
+  total = Sample.of(tables.total)
   islands = tables.by_island.map(row => Sample.of(row))
   regions = tables.by_region.map(row => Sample.of(row))
-  costs = withholding.shown_islands(islands, regions, Sample.of(tables.total), :cost, least)
-  counts = withholding.shown_islands(islands, regions, Sample.of(tables.total), :counts, least)
+  shows_cost = by_region.map(row => row.cost is not none)
+  shows_counts = by_region.map(row => row.winners is not none)
+  costs = withholding.shown_islands(islands, regions, shows_cost, total, :cost, least)
+  counts = withholding.shown_islands(islands, regions, shows_counts, total, :counts, least)
+  proof samples_tell_what_is_left(by_region, tables.by_region, regions, shows_cost, :cost, least)
+  proof samples_tell_what_is_left(
+    by_region, tables.by_region, regions, shows_counts, :counts, least,
+  )
   List.filled_by(islands.size, at => {
     published_row(groups[at], tables.by_island[at], costs[at] is not none, counts[at] is not none)
   })

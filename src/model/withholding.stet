@@ -260,21 +260,56 @@ pub fn shown_tenth_costs(
   costs
 }
 
+// What a reader gets by subtracting an island's shown regions from it.
+pub spec fn left_on(island: Island, regions: [Sample], shows_region: [Bool], basis: Basis) -> Int {
+  if regions.size != Region.all.size or shows_region.size != Region.all.size { return 0 }
+  Region.all.sum(region => {
+    at = Int(region)
+    if region.island() == island and not shows_region[at] { regions[at].count(basis) } else { 0 }
+  })
+}
+
+pub spec fn is_exposing(
+  island: Island,
+  regions: [Sample],
+  shows_region: [Bool],
+  figure: Figure,
+  least: Int,
+) -> Bool {
+  singles_out(
+    left_on(island, regions, shows_region, :winners),
+    left_on(island, regions, shows_region, :losers),
+    left_on(island, regions, shows_region, :unchanged),
+    figure,
+    least,
+  )
+}
+
 // Returns each island, or none if this figure of it is withheld. The regions' covers are chosen for
 // the whole country, so an island less its shown regions may leave just a few households. It's then
 // withheld, and so is the other island if that could be subtracted from the total.
 pub fn shown_islands(
   islands: [Sample],
   regions: [Sample],
+  shows_region: [Bool],
   total: Sample,
   figure: Figure,
   least: MinSample,
 ) -> List<Sample?> {
-  proved require islands.size == Island.all.size and regions.size == Region.all.size
-  proved require add_up(regions, total)
+  proved require islands.size == Island.all.size
+  proved require regions.size == shows_region.size == Region.all.size
+  claim never panics
+  claim result.size == islands.size
+  claim every island: Island {
+    (result[Int(island)] is not none)
+      == (islands[Int(island)].supports(figure, least) and every told: Island {
+        if told == island or total.supports(figure, least) {
+          not is_exposing(told, regions, shows_region, figure, least)
+        }
+      })
+  }
 
-  shown = shown_rows(regions, total, figure, least)
-  exposes = Island.all.map(island => would_expose(island, regions, shown, figure, least))
+  exposes = Island.all.map(island => would_expose(island, regions, shows_region, figure, least))
   withholds_both = exposes.has(true) and if_enough(total, figure, least) is not none
   List.filled_by(islands.size, at => {
     if exposes[at] or withholds_both { none } else { if_enough(islands[at], figure, least) }
@@ -285,19 +320,38 @@ pub fn shown_islands(
 fn would_expose(
   island: Island,
   regions: [Sample],
-  shown: [Sample?],
+  shows_region: [Bool],
   figure: Figure,
   least: MinSample,
 ) -> Bool {
+  proved require regions.size == shows_region.size == Region.all.size
+  claim never panics
+  claim result == is_exposing(island, regions, shows_region, figure, least)
+
   Basis.all.any(basis => {
-    figure.rests_on(basis) and is_too_few(withheld_in(island, regions, shown, basis), least)
+    figure.rests_on(basis) and is_too_few(withheld_in(island, regions, shows_region, basis), least)
   })
 }
 
-fn withheld_in(island: Island, regions: [Sample], shown: [Sample?], basis: Basis) -> Int {
+fn withheld_in(island: Island, regions: [Sample], shows_region: [Bool], basis: Basis) -> Int {
+  proved require regions.size == shows_region.size == Region.all.size
+  claim never panics
+  spec winners = left_on(island, regions, shows_region, :winners)
+  spec losers = left_on(island, regions, shows_region, :losers)
+  spec unchanged = left_on(island, regions, shows_region, :unchanged)
+  claim result == match basis {
+    :everyone => winners + losers + unchanged
+    :changed => winners + losers
+    :winners => winners
+    :losers => losers
+    :unchanged => unchanged
+  }
+
+  prove left_on(island, regions, shows_region, :changed) == winners + losers
+  prove left_on(island, regions, shows_region, :everyone) == winners + losers + unchanged
   Region.all.sum(region => {
     at = Int(region)
-    if region.island() == island and shown[at] is none { regions[at].count(basis) } else { 0 }
+    if region.island() == island and not shows_region[at] { regions[at].count(basis) } else { 0 }
   })
 }
 

@@ -81,7 +81,9 @@ fn island_pattern(north: [Group], south: [Group], figure: Figure) -> Text {
   var regions = List.filled(16, total_of([]))
   for at, sample in north { regions[Int(Region.northland) + at] = total_of([sample]) }
   for at, sample in south { regions[Int(Region.tasman) + at] = total_of([sample]) }
-  shown_islands([total_of(north), total_of(south)], regions, total_of(north + south), figure, 10)
+  total = total_of(north + south)
+  shows_region = shown_rows(regions, total, figure, 10).map(row => row is not none)
+  shown_islands([total_of(north), total_of(south)], regions, shows_region, total, figure, 10)
     .map(row => if row is none { "-" } else { "+" })
     .join("")
 }

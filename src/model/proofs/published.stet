@@ -25,13 +25,57 @@ pub proof fn withheld_figures_make_no_difference(one: Tables, another: Tables, l
   require all_look_alike(one.by_family_type, another.by_family_type, shown.by_family_type)
   require all_look_alike(one.by_region, another.by_region, shown.by_region)
 
-  claim for_advisers(another, least) == shown
+  spec other = for_advisers(another, least)
+  claim other.min_sample == shown.min_sample and other.total == shown.total
+  claim other.by_tenth == shown.by_tenth and other.by_family_type == shown.by_family_type
+  claim other.by_region == shown.by_region
+
+  // A subtotal that's shown counts its withheld regions, as the total does.
+  claim if all_look_alike(one.by_island, another.by_island, shown.island_subtotals else []) {
+    other == shown
+  }
 
   rows_agree(:tenth, one.by_tenth, one.total, another.by_tenth, another.total, least)
   rows_agree(
     :family_type, one.by_family_type, one.total, another.by_family_type, another.total, least,
   )
   rows_agree(:region, one.by_region, one.total, another.by_region, another.total, least)
+  islands_agree(one, shown.by_region, another, other.by_region, least)
+}
+
+proof fn islands_agree(
+  one: Tables,
+  regions: [PublishedRow],
+  another: Tables,
+  other_regions: [PublishedRow],
+  least: MinSample,
+) {
+  require are_safe(regions, one.by_region, least), are_safe(other_regions, another.by_region, least)
+  require regions == other_regions, all_look_alike(one.by_region, another.by_region, regions)
+  require Sample.of(one.total) == Sample.of(another.total)
+
+  spec shown = published_islands(one, regions, least)
+  spec other = published_islands(another, other_regions, least)
+  claim if all_look_alike(one.by_island, another.by_island, shown) { other == shown }
+
+  spec samples = one.by_region.map(row => Sample.of(row))
+  spec costs = regions.map(row => row.shows(:cost))
+  spec counts = regions.map(row => row.shows(:counts))
+  samples_tell_what_is_left(regions, one.by_region, samples, costs, :cost, least)
+  samples_tell_what_is_left(regions, one.by_region, samples, counts, :counts, least)
+  samples_tell_what_is_left(other_regions, another.by_region, samples, costs, :cost, least)
+  samples_tell_what_is_left(other_regions, another.by_region, samples, counts, :counts, least)
+  if all_look_alike(one.by_island, another.by_island, shown) {
+    prove every island: Island {
+      other[Int(island)].shows(:cost) == shown[Int(island)].shows(:cost)
+    }
+
+    prove every island: Island {
+      other[Int(island)].shows(:counts) == shown[Int(island)].shows(:counts)
+    }
+
+    prove other[0] == shown[0] and other[1] == shown[1]
+  }
 }
 
 proof fn rows_agree(
@@ -143,4 +187,126 @@ proof fn known_sizes_give_nothing_away(rows: [PublishedRow], tenths: [Tally], le
       rows[at].shows(:counts) or is_seen_unaffected(rows, tenths, at)
     }
   }
+}
+
+proof fn samples_tell_what_is_left(
+  rows: [PublishedRow],
+  regions: [Tally],
+  samples: [Sample],
+  shows: [Bool],
+  figure: Figure,
+  least: MinSample,
+) {
+  require rows.size == regions.size == samples.size == shows.size == Region.all.size
+  require every at, row in rows {
+    shows[at] == row.shows(figure) and samples[at] == Sample.of(regions[at])
+  }
+
+  claim every island: Island {
+    withholding.is_exposing(island, samples, shows, figure, least)
+      == leaves_a_few(island, rows, regions, figure, least)
+  }
+
+  prove every island: Island {
+    withholding.left_on(island, samples, shows, :winners)
+      == withheld_on(island, rows, regions, figure, :sample_winners)
+  }
+
+  prove every island: Island {
+    withholding.left_on(island, samples, shows, :losers)
+      == withheld_on(island, rows, regions, figure, :sample_losers)
+  }
+
+  prove every island: Island {
+    withholding.left_on(island, samples, shows, :unchanged)
+      == withheld_on(island, rows, regions, figure, :sample_unchanged)
+  }
+}
+
+// A shown region has none or enough of each kind, so an island's few are in its withheld regions.
+proof fn a_few_on_an_island_are_left(
+  island: Island,
+  regions: [PublishedRow],
+  tables: Tables,
+  figure: Figure,
+  least: MinSample,
+) {
+  require are_safe(regions, tables.by_region, least)
+
+  spec all = Sample.of(tables.by_island[Int(island)])
+  claim if withholding.singles_out(all.winners, all.losers, all.unchanged, figure, least) {
+    leaves_a_few(island, regions, tables.by_region, figure, least)
+  }
+
+  shown_regions_single_out_nobody(Region.all, island, regions, tables.by_region, figure, least)
+  prove all.winners == sum_on(Region.all, island, tables.by_region, :sample_winners)
+  prove all.losers == sum_on(Region.all, island, tables.by_region, :sample_losers)
+  prove all.unchanged == sum_on(Region.all, island, tables.by_region, :sample_unchanged)
+}
+
+spec fn sum_on(among: [Region], island: Island, regions: [Tally], measure: Measure) -> Int {
+  if regions.size != Region.all.size { return 0 }
+  among.sum(region => if region.island() == island {
+    regions[Int(region)].amount(measure)
+  } else {
+    0
+  })
+}
+
+// What the shown regions among these add to an island's measure.
+spec fn shown_on(
+  among: [Region],
+  island: Island,
+  rows: [PublishedRow],
+  regions: [Tally],
+  figure: Figure,
+  measure: Measure,
+) -> Int {
+  if rows.size != Region.all.size or regions.size != Region.all.size { return 0 }
+  sum_on(among, island, regions, measure) - among.sum(region => {
+    at = Int(region)
+    if region.island() != island or rows[at].shows(figure) {
+      0
+    } else {
+      regions[at].amount(measure)
+    }
+  })
+}
+
+proof fn shown_regions_single_out_nobody(
+  among: [Region],
+  island: Island,
+  rows: [PublishedRow],
+  regions: [Tally],
+  figure: Figure,
+  least: MinSample,
+) {
+  require are_safe(rows, regions, least), rows.size == Region.all.size
+
+  spec winners = shown_on(among, island, rows, regions, figure, :sample_winners)
+  spec losers = shown_on(among, island, rows, regions, figure, :sample_losers)
+  spec unchanged = shown_on(among, island, rows, regions, figure, :sample_unchanged)
+  claim winners >= 0 and losers >= 0 and unchanged >= 0
+  claim not withholding.singles_out(winners, losers, unchanged, figure, least)
+
+  if among.size > 0 {
+    shown_regions_single_out_nobody(among[..among.size - 1], island, rows, regions, figure, least)
+  }
+}
+
+proof fn islands_hide_each_other(
+  rows: [PublishedRow],
+  regions: [PublishedRow],
+  tables: Tables,
+  figure: Figure,
+  least: MinSample,
+) {
+  require are_safe(regions, tables.by_region, least)
+  require islands_show_enough(rows, regions, tables, figure, least)
+  claim if is_well_based(tables.total, figure, least) {
+    hide_each_other(rows, tables.by_island, figure, least)
+  }
+
+  a_few_on_an_island_are_left(:north_island, regions, tables, figure, least)
+  a_few_on_an_island_are_left(:south_island, regions, tables, figure, least)
 }
