@@ -286,8 +286,16 @@ pub fn for_advisers(tables: Tables, least: MinSample) -> PublishedTables {
 
   by_region = published_rows(:region, tables.by_region, tables.total, least)
   island_subtotals = published_islands(tables, by_region, least)
-  proof islands_hide_each_other(island_subtotals, by_region, tables, :cost, least)
-  proof islands_hide_each_other(island_subtotals, by_region, tables, :counts, least)
+
+  // A small island's households are in its withheld regions, so it needs no cover of its own.
+  prove every figure: Figure {
+    if is_well_based(tables.total, figure, least) {
+      hide_each_other(island_subtotals, tables.by_island, figure, least)
+    }
+  } by {
+    islands_hide_each_other(island_subtotals, by_region, tables, figure, least)
+  }
+
   PublishedTables {
     min_sample: least,
     total: published_row(
