@@ -51,7 +51,7 @@ An admin may do all that an analyst may, and an analyst all that an adviser may.
 | Analyst | `POST`, `GET /schemes`, `/populations`, `/comparisons` | Adds one, or lists them |
 | Analyst | `GET`, `DELETE /schemes/:id`, `/populations/:id`, `/comparisons/:id` | Shows or deletes one |
 | Analyst | `GET /populations/:id/households` | Lists households as they were loaded |
-| Analyst | `GET /comparisons/:id/tables` | The total and the three breakdowns, with sample sizes |
+| Analyst | `GET /comparisons/:id/tables` | The total, the three breakdowns and the island subtotals, with sample sizes |
 | Analyst | `GET /comparisons/:id/costing` | Each scheme's tax, what each credit pays and to how many, and the cost |
 | Analyst | `GET /comparisons/:id/households` | Each household's tenth and incomes, poorest first |
 | Analyst | `GET /comparisons/:id/working?reference=…` | Each person's tax, and each credit's `full`, `abated` and `paid`, under both schemes |
@@ -116,6 +116,16 @@ all its `credits` in order. Each of those has its `name`, the weighted dollars `
 `households` that it pays at least a cent. Dollars have four places, and are never rounded. If a `tax` or
 a `paid` would be over $100 trillion, the costing gets 422, and the comparison stays usable.
 
+### Island subtotals
+A comparison's tables and a new publication's have `island_subtotals`, which is two rows like a region's.
+`north_island` is the nine regions from Northland to Wellington, and `south_island` is Tasman, Nelson,
+Marlborough, West Coast, Canterbury, Otago and Southland. There's no filter by island.
+
+A published subtotal counts its withheld regions too. Its cost, or its counts, are `null` if they come
+from too few sample households, or if subtracting its shown regions would leave a figure that does. So
+even a large island may be withheld. If the total shows that figure, the other island's is then withheld
+too, unless the first has no households.
+
 ## What an adviser can still work out
 Withholding doesn't make a figure secret, so it suits invented households and wouldn't do for real ones.
 An adviser can sometimes work one out:
@@ -129,7 +139,8 @@ An adviser can sometimes work one out:
   tenth can count it as all unchanged, even though its figures are withheld.
 
 A publication never changes. So one that was made under a lower `MIN_SAMPLE`, or before tenths' costs
-were withheld with their counts, shows what it did then until an analyst withdraws it.
+were withheld with their counts, shows what it did then until an analyst withdraws it. One that was made
+before there were subtotals has no `island_subtotals`.
 
 ## What's proved and what's tested
 ### Proved
@@ -157,6 +168,8 @@ The tables, for a comparison that's within the limit of $100 trillion:
   cost is the weighted change in their incomes.
 - Each row has its own group's name, and all of that group's households and no others. Every breakdown
   adds up to the total's cost, gains, losses, winners, losers and unchanged.
+- Each island's figures, but for its average, are the sums of its regions', and the two islands add up to
+  the total. Which regions are on which island is only tested.
 - An average change is within half a cent of the true one.
 
 The costing:
@@ -174,8 +187,12 @@ The advisers' tables:
   costs. That doesn't make a withheld figure secret, as the section above says.
 - If a tenth where nobody's income changes has its counts withheld, no tenth shows a cost without its
   counts.
-- The total is shown whenever it's large enough. So is each row, except for those tenths' costs, and
-  that one more may be withheld to cover a cost, and one for each of the three counts that needs it.
+- Subtracting a shown island from a shown total never leaves a figure that comes from just a few sample
+  households. Nor does subtracting an island's shown regions from it, whether the island is shown or is
+  worked out as the total less the other.
+- The total is shown whenever it's large enough. So is each tenth, family type and region, except for
+  those tenths' costs, and that in each table one more may be withheld to cover a cost, and one for each
+  of the three counts that needs it. So is each island, unless those subtractions would expose a few.
 - Changing only withheld figures changes nothing that's published. Which rows are withheld does depend
   on their numbers of sample households.
 
