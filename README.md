@@ -144,7 +144,9 @@ before there were subtotals has no `island_subtotals`.
 
 ## What's proved and what's tested
 ### Proved
-These hold for every input to the functions in src/model.
+These are proved of the calculations in src/model, for every input. Two things that they rely on are only
+tested. One is that the routes load the right rows and `MIN_SAMPLE`, and save and send each answer under
+the right name. The other is which regions are on which island.
 
 Tax and credits:
 - A person's tax is each band's rate on the income in that band. It's never negative or more than the
@@ -166,41 +168,40 @@ Comparing:
 The tables, for a comparison that's within the limit of $100 trillion:
 - Weighted winners, losers and unchanged households add up exactly to the households' weights, and the
   cost is the weighted change in their incomes.
-- Each row has its own group's name, and all of that group's households and no others. Every breakdown
-  adds up to the total's cost, gains, losses, winners, losers and unchanged.
+- Each row has all of its group's households and no others. That it has that group's name is proved for
+  the advisers' tables, and only tested for the analysts'.
+- Every breakdown adds up to the total's cost, gains, losses, winners, losers and unchanged.
 - Each island's figures, but for its average, are the sums of its regions', and the two islands add up to
-  the total. Which regions are on which island is only tested.
+  the total.
 - An average change is within half a cent of the true one.
 
 The costing:
 - Each scheme's tax, and each credit's dollars and households, are the exact weighted sums for the group.
   It's refused if a tax or a credit is over $100 trillion, and not otherwise.
-- The rise in credits less the rise in tax is its cost. That's also the cost in the group's tables, given
-  that the outcomes and the households are the same group's. Finding those is only tested.
+- The rise in credits less the rise in tax is its cost. The tables give the same cost for the same
+  households.
 
-The advisers' tables:
-- Each figure is the true one, for a group with enough sample households, and comes from either none or
-  enough of them.
-- Subtracting one breakdown's shown rows from a shown total never leaves a figure that comes from just
-  a few sample households. For the counts by tenth, that holds even if the adviser also subtracts each
-  tenth where nobody's income changes, having seen its cost of 0 or that nobody is behind the withheld
-  costs. That doesn't make a withheld figure secret, as the section above says.
+The advisers' tables, where "a few" is at least one sample household, but fewer than `MIN_SAMPLE`:
+- Each figure that's shown is the true one, and its group has at least `MIN_SAMPLE` sample households.
+- A cost is withheld if just a few of its group's incomes change. All three counts are withheld if just a
+  few win, a few lose or a few are unchanged. That goes for the total too, however large the population.
+- Subtracting one breakdown's shown rows, or a shown island, from a shown total never leaves a figure
+  that comes from just a few. Nor does subtracting an island's shown regions from it, whether the island
+  is shown or is worked out as the total less the other.
+- That holds for the counts by tenth even if the adviser also subtracts each tenth that the table's costs
+  show to be all unchanged. It doesn't hold if they know that some other way.
 - If a tenth where nobody's income changes has its counts withheld, no tenth shows a cost without its
   counts.
-- Subtracting a shown island from a shown total never leaves a figure that comes from just a few sample
-  households. Nor does subtracting an island's shown regions from it, whether the island is shown or is
-  worked out as the total less the other.
-- The total is shown whenever it's large enough. So is each tenth, family type and region, except for
-  those tenths' costs, and that in each table one more may be withheld to cover a cost, and one for each
-  of the three counts that needs it. So is each island, unless those subtractions would expose a few.
-- Changing only withheld figures changes nothing that's published. Which rows are withheld does depend
-  on their numbers of sample households.
+- Nothing else is withheld, except to stop those subtractions. In each breakdown, that takes at most one
+  more row's cost, and one more row's counts for each of the three counts that needs it. It may take both
+  islands' figures.
+- Changing only withheld figures changes nothing that's published, as long as each row keeps its numbers
+  of sample winners, losers and unchanged households.
+
+None of that makes a withheld figure secret, as "What an adviser can still work out" says.
 
 Comparing never overflows or panics. Nor does tabulating any group of a comparison that's within the
 limit, or making the analysts' or the advisers' tables from that.
-
-The proofs stop at those functions. They don't show that a route gives them the right rows, or saves and
-sends what they return.
 
 ### Checked at run time
 - A comparison is checked against the limit as it's made, and so is a group each time it's tabulated.
