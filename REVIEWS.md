@@ -49,3 +49,39 @@ that their transactions had conflicted on every try. The database then held abou
 and had just been given twelve large populations. Twelve later batches of 12 or 20 at once, on that
 database and on new ones, each succeeded within 6 s. It isn't counted as a bug, since it was a plain
 refusal under load.
+
+## 2027-01-07, at 0edd378
+No bug was found. This review looked where the one above didn't.
+
+### What was tried
+All of this was against the built server, on Postgres.
+- Databases that five older builds wrote (3318062, ada1a8f, df75b1f, 7453ef8 and e74dbd2), each with 4,000
+  households. Every saved figure, token and `Idempotency-Key` held after the upgrade, except a stored token
+  for account 1, which ended as it should. Old publications had no subtotals until they were published
+  again. Tables and costings agreed with the model in test/full-size.py. The old build could run alongside.
+- Four copies starting at once on an empty database. Across two copies, a revoked token, and 60 races each
+  of publishing against deleting, comparing against deleting a scheme, and one key sent to both.
+- Cutting the database's connections at random during 60 loads, comparisons and publications. 71 requests
+  got 503, each retry was saved once, and every figure checked was right. Also a dump and restore.
+- Uploads that were cut short or doubled, bodies of 64 MiB and a byte more, six loads of 60 MiB at once
+  and 20 costings of 50,000 households at once. An adviser never waited more than 0.6 s meanwhile.
+- Control characters, emoji and SQL-like text in every name, numbers with exponents, one list's `next`
+  given to another, `HEAD` for each role, and odd values of `MIN_SAMPLE`.
+
+### For the owner to decide
+1. **Both islands' costs can be withheld to hide a remainder of zero.** Auckland and Canterbury each have
+   100 single households earning $30,000, and Northland's 2 and Nelson's 10 earn nothing. Each has a weight
+   of 100, and tax falls from 0.2 to 0.1. The total's cost of 60,000,000 is shown, and so is 30,000,000 for
+   each of Auckland and Canterbury, but both islands' costs are `null`. Showing them would only tell that
+   each island's withheld regions cost 0. "Other rules" in NOTES.md asks for this. But the open question
+   gives rule 6 as the reason, and that excepts a remainder of zero, so the ticket could be followed here.
+2. **The 503s under "Seen once" can be had at will.** Load 50,000 households, compare them once, and run
+   `analyze comparison` in Postgres. Then send 20 such comparisons at once. In four tries, 9, 2, 9 and 8
+   got 503, and each batch took 36 to 38 s. It also happened without `analyze`, once many comparisons had
+   been made and deleted, and Postgres had analyzed the table by itself. Eight at once all succeeded, and
+   so did twelve at once with 60 to 3,000 comparisons saved, within 5 s. It still isn't counted as a bug,
+   since a refused comparison saved nothing, and each retry succeeded.
+3. **A repeated publication gets 201 even after it's been withdrawn.** Publish under an `Idempotency-Key`,
+   withdraw that publication, and repeat the first request. The reply is the first one, with the withdrawn
+   id, and nothing is published. That's "done once", as README.md says, but it would mislead a script that
+   reuses its key to publish again.
