@@ -1337,6 +1337,62 @@ test "an adviser can't tell that a comparison has been made, even from a later p
   })
 }
 
+// ## Writes that are sent together
+
+type Addition = populations | comparisons | schemes | publications | accounts
+type Analyzed = not_yet | when_empty | when_small
+
+// `at` is the request's place in its batch, so that each publishes a different comparison.
+fn Addition.send(self, client: TestClient, at: Int) -> Reply {
+  match self {
+    :populations => add_population(client, four_households())
+    :comparisons => post_comparison(client, 1, 1, 2)
+    :schemes => add_scheme(client, flat_20)
+    :publications => publish(client, at + 1)
+    :accounts => client.post("/accounts", `{"name":"vic","role":"adviser"}`)
+  }
+}
+
+fn check_batch(batch: [Addition], analyzed: Analyzed, has_keys: Bool) {
+  with_server(() => {
+    if analyzed is :when_empty { expect status_of(["analyze"]) == 200 }
+    al = add_user("al", :admin)
+    _ = compare(al, four_households())
+    for _ in 0..(batch.find_last_where(kind => kind is :publications) else 0) {
+      _ = post_comparison(al, 1, 1, 2)
+    }
+
+    if analyzed is :when_small { expect status_of(["analyze"]) == 200 }
+    replies = tasks.map_index(batch.size, at => {
+      batch[at].send(if has_keys { al.with_header("idempotency-key", "{at}") } else { al }, at)
+    })
+
+    for reply in replies { expect reply.status() == 201 }
+
+    // A try that's rolled back uses up an id, so a gap shows that work was thrown away.
+    for at, kind in batch {
+      listed = al.get("/{kind.name}?limit=100").int_at("items.size")
+      id = replies[at].int_at("id")
+      expect listed - batch.count(other => other == kind) < id <= listed
+      for earlier in 0..at {
+        expect batch[earlier] != kind or replies[earlier].int_at("id") != id
+      }
+    }
+  })
+}
+
+test "twenty writes of one kind each succeed at the first try, whatever Postgres has analyzed" {
+  set_time_limit(5m)
+  check_batch(List.filled(20, each(Addition.all)), each(Analyzed.all), each(false, true))
+}
+
+type Batch = List<Addition> where 2 <= it.size <= 20
+
+test "so does any mix of writes" (batch: Batch, analyzed: Analyzed, has_keys: Bool) {
+  set_time_limit(5m)
+  check_batch(batch, analyzed, has_keys)
+}
+
 // ## Every route and table
 
 fn set_up_team(name: Str) -> Customer {
