@@ -6,7 +6,7 @@ import sql
 import tasks
 import server/access_test { Customer }
 import server/db { Schema }
-import server/scenarios { Reply, TestClient, anonymous, as_user, kill, start, wait }
+import server/scenarios { Reply, TestClient, anonymous, as_user, kill, set_peer, start, wait }
 import server/test_db
 import server/two_worlds
 import ./model/household { FamilyType, Region }
@@ -1391,6 +1391,73 @@ type Batch = List<Addition> where 2 <= it.size <= 20
 test "so does any mix of writes" (batch: Batch, analyzed: Analyzed, has_keys: Bool) {
   set_time_limit(5m)
   check_batch(batch, analyzed, has_keys)
+}
+
+// Each trip to the database takes a while, so that `second` can begin at any point in `first`.
+fn overlap(
+  lead: Int,
+  first: concurrent fn() -> Reply,
+  second: concurrent fn() -> Reply,
+) -> (Reply, Reply) {
+  _ = tasks.map_index(2, _ => admin().get("/schemes"))  // so that neither has to connect first
+  set_peer("sql", :slow(10ms))
+  replies = tasks.all(
+    () => {
+      wait(100ms)
+      first()
+    },
+    () => {
+      wait(100ms + 10ms * lead)
+      second()
+    },
+  )
+
+  set_peer("sql", :ok)
+  replies
+}
+
+test "a comparison and a delete of what it uses are answered as if one came first" {
+  set_time_limit(5m)
+  (path, field) = each(
+    ("/populations/1", "population_id"),
+    ("/schemes/1", "baseline_id"),
+    ("/schemes/2", "proposal_id"),
+  )
+
+  lead = each(-2..8)
+  with_server(() => {
+    ann = add_user("ann", :analyst)
+    _ = ann.delete("/comparisons/{compare(ann, four_households())}")
+    (added, deleted) = overlap(lead, () => post_comparison(ann, 1, 1, 2), () => ann.delete(path))
+    expect (added.status(), deleted.status()) is (201, 409) | (400, 204)
+    expect added.status() == 201 or added.text_at("field") == field
+  })
+}
+
+test "so are a publication and a delete of its comparison" {
+  set_time_limit(5m)
+  lead = each(-2..8)
+  with_server(() => {
+    ann = add_user("ann", :analyst)
+    id = compare(ann, four_households())
+    (added, deleted) = overlap(lead, () => publish(ann, id), () => ann.delete("/comparisons/{id}"))
+    expect (added.status(), deleted.status()) is (201, 409) | (404, 204)
+  })
+}
+
+test "so are two admins who end each other's tokens" {
+  set_time_limit(5m)
+  ((method, done), lead) = (each(("POST", 201), ("DELETE", 204)), each(0..6))
+  with_server(() => {
+    (al, cy) = (add_user("al", :admin), add_user("cy", :admin))
+    (by_al, by_cy) = overlap(
+      lead,
+      () => al.call(method, "/accounts/3/token", ""),
+      () => cy.call(method, "/accounts/2/token", ""),
+    )
+
+    expect [by_al.status(), by_cy.status()].sorted() == [done, 401]
+  })
 }
 
 // ## Every route and table
