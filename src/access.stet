@@ -125,8 +125,17 @@ pub Accounts is row_ids.Table {
   fn column() -> row_ids.Column { Accounts.whole().ids_in("id") }
 }
 
-pub fn accounts(admin: Admin) -> sql.Writable<Accounts, sql.Everyone> {
-  Accounts.whole().for_staff(admin.staff)
+pub fn accounts(admin: Admin) -> sql.Rows<Accounts> {
+  Accounts.whole().for_staff(admin.staff).read_only()
+}
+
+// Admins' writes take turns, by locking the first admin's row. The write before this one may have
+// ended the caller's token, so that's checked again.
+pub fn accounts_to_change(admin: Admin, edit tx: Tx) -> sql.Writable<Accounts, sql.Everyone> {
+  rows = Accounts.whole().for_staff(admin.staff)
+  tx.execute("select id from {rows} where id = {first_admin_id} for update")
+  check_token(http.caller_of_staff(admin.staff), statement => tx.one<Int>(statement))
+  rows
 }
 
 // ## The analysts' tables

@@ -24,8 +24,9 @@ data NewAccount is Json { name: Name, role: Role }
 data Account is Json, Row { id: Id<Accounts>, name: Text, role: Role }
 
 fn add_account(admin: Admin, edit tx: Tx, new: NewAccount) -> Created<Account> {
+  accounts = access.accounts_to_change(admin, edit tx)
   Created(row.required(tx.execute_one<Account>("""
-    insert into {access.accounts(admin)} (name, role) values ({new.name}, {new.role})
+    insert into {accounts} (name, role) values ({new.name}, {new.role})
     returning id, name, role
     """)))
 }
@@ -48,5 +49,6 @@ fn set_token(admin: Admin, edit tx: Tx, id: Int, hash: [u8; 32]?) {
     fail error.conflict("To end this account's token, change ADMIN_TOKEN.", code: "set_by_operator")
   }
 
-  tx.must_change("update {access.accounts(admin)} set token_hash = {hash} where id = {id}")
+  accounts = access.accounts_to_change(admin, edit tx)
+  tx.must_change("update {accounts} set token_hash = {hash} where id = {id}")
 }

@@ -25,6 +25,10 @@ pub data Comparison is Json, Row { id: Int, population_id: Int, baseline_id: Int
 data OutcomeRow is Row { comparison_id: Int, outcome: Outcome }
 
 fn add_comparison(analyst: Analyst, edit tx: Tx, new: NewComparison) -> Created<Added> {
+  schemes.hold(analyst, edit tx, new.baseline_id)
+  schemes.hold(analyst, edit tx, new.proposal_id)
+  populations.hold(analyst, edit tx, new.population_id)
+
   baseline = error.check_field(
     "baseline_id",
     schemes.find(analyst, edit tx, new.baseline_id),
@@ -63,6 +67,11 @@ fn list_comparisons(analyst: Analyst, paging: Paging) -> Page<Comparison> {
 // Fails with 404 if there's none.
 pub fn get(analyst: Analyst, edit tx: Tx, id: Int) -> Comparison {
   error.found(tx.find<Comparison>(access.comparisons(analyst), id))
+}
+
+// If the comparison is still there, nobody can delete it until this transaction ends.
+pub fn hold(analyst: Analyst, edit tx: Tx, id: Int) {
+  tx.execute("select id from {access.comparisons(analyst)} where id = {id} for key share")
 }
 
 fn delete_comparison(analyst: Analyst, edit tx: Tx, id: Int) {

@@ -43,9 +43,10 @@ fn main() {
   // Check the settings first, since a migration can't be undone.
   http_config.validate(host)
 
-  // Transactions behave as if they ran one at a time, across all copies of the server. So what a
-  // handler has checked is still true when it commits.
-  var opened = db.open_from_settings(db.all_serializable())
+  // A write has to lock any row that it relies on, before it reads it. Serializable transactions
+  // wouldn't need to, but whether they conflict depends on Postgres's plans, even if they share no
+  // rows, and each conflict would throw away a whole load or comparison.
+  var opened = db.open_from_settings(db.all_read_committed())
   opened.migrate<database.Migrations>()
 
   // Up to four cores serve requests. They share what's created above, and the database's

@@ -137,6 +137,11 @@ pub fn find_household(analyst: Analyst, edit tx: Tx, id: Int, reference: Str) ->
   found.household()
 }
 
+// If the population is still there, nobody can delete it until this transaction ends.
+pub fn hold(analyst: Analyst, edit tx: Tx, id: Int) {
+  tx.execute("select id from {access.populations(analyst)} where id = {id} for key share")
+}
+
 fn delete_population(analyst: Analyst, edit tx: Tx, id: Int) {
   tx.must_change("delete from {access.populations(analyst)} where id = {id}")
 }

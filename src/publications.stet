@@ -9,6 +9,7 @@ import server/http { Created }
 import server/verbs { Verbs }
 import ./access { Analyst, Bearer, Reader }
 import ./api { Added, Paging }
+import ./comparisons
 import ./model/published { PublishedTables }
 import ./model/withholding { MinSample }
 import ./results { Group }
@@ -40,6 +41,7 @@ fn Heading.for_reader(self, reader: Reader) -> Heading {
 
 // Only the whole population is published, since two overlapping groups could be subtracted.
 fn publish(analyst: Analyst, edit tx: Tx, id: Int, new: NewPublication) -> Created<Added> {
+  comparisons.hold(analyst, edit tx, id)
   tables = published.for_advisers(
     results.tabulate(analyst, edit tx, id, Group {}),
     settings.Given<Policy>.get().min_sample,

@@ -78,6 +78,11 @@ pub fn find(analyst: Analyst, edit tx: Tx, id: Int) -> Scheme? {
   (try tx.find<Stored>(access.schemes(analyst), id)).rules.value
 }
 
+// If the scheme is still there, nobody can delete it until this transaction ends.
+pub fn hold(analyst: Analyst, edit tx: Tx, id: Int) {
+  tx.execute("select id from {access.schemes(analyst)} where id = {id} for key share")
+}
+
 fn delete_scheme(analyst: Analyst, edit tx: Tx, id: Int) {
   tx.must_change("delete from {access.schemes(analyst)} where id = {id}")
 }
