@@ -1,7 +1,8 @@
 #!/usr/bin/env python3
 """Sends the built server up to twenty loads and comparisons of 50,000 households at once, after
 Postgres has analyzed its tables while they hold little."""
-import os
+import os, signal, time
+from concurrent.futures import ThreadPoolExecutor
 from contextlib import contextmanager
 from harness import PROGRAM, Request, at_once, empty_the_database, get, post, psql, send, serving, statuses
 
@@ -96,9 +97,26 @@ def check_restart():
         check_batch([comparison()] * 20, [201] * 20)
 
 
+def check_held_up():
+    """A transaction waits while the requests that share its core compute. Pausing the server does the
+    same, however fast the machine is."""
+    requests = [LOAD, comparison(), Request("GET", "/comparisons/1/costing")] * 3
+    writers = "select pid from pg_locks where relation = 'outcome'::regclass and mode = 'RowExclusiveLock'"
+    in_this_database = " and database = (select oid from pg_database where datname = current_database())"
+    with new_database() as server, ThreadPoolExecutor() as pool:
+        batch = pool.submit(check_batch, requests, [201, 201, 200] * 3)
+        while not psql(writers + in_this_database) and not batch.done():
+            pass
+        server.send_signal(signal.SIGSTOP)
+        time.sleep(5)
+        server.send_signal(signal.SIGCONT)
+        batch.result()
+
+
 check_twenty(comparison(), ["analyze", "analyze comparison"])
 check_twenty(LOAD, ["analyze"])
 check_bad_among_good()
 check_one_key()
 check_deleting_the_proposal()
 check_restart()
+check_held_up()
