@@ -47,6 +47,11 @@ fn main() {
   // wouldn't need to, but whether they conflict depends on Postgres's plans, even if they share no
   // rows, and each conflict would throw away a whole load or comparison.
   var opened = db.open_from_settings(db.all_read_committed())
+
+  // A transaction sits idle while the other requests on its core compute, which can take seconds.
+  // But one whose connection goes silent keeps its idempotency key for this long. The library takes
+  // at least 5 s to notice that, and a retry waits 10 s for the key.
+  opened.idle_transaction_timeout = 15s
   opened.migrate<database.Migrations>()
 
   // Up to four cores serve requests. They share what's created above, and the database's

@@ -290,6 +290,15 @@ test "a population is loaded whole and once, even if the server crashes or a rep
   })
 }
 
+test "a load whose connection to the database goes silent can be repeated straight away" {
+  with_server(() => {
+    ann = add_user("ann", :analyst).with_header("idempotency-key", "k")
+    _ = simulate(replay: "stalled(sql_request, 10)", () => add_population(ann, four_households()))
+    expect add_population(ann, four_households()).status() == 201
+    expect ann.get("/populations").int_at("items.size") == 1
+  })
+}
+
 // ## Comparisons
 
 fn post_comparison(analyst: TestClient, population: Int, baseline: Int, proposal: Int) -> Reply {
