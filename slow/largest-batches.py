@@ -1,9 +1,5 @@
 #!/usr/bin/env python3
-"""Sends twenty of the largest loads and comparisons at once, to a server that has one core. It takes
-over a minute. After `stet build`, run it as:
-
-    PROGRAM=tmp/main URL=http://127.0.0.1:8080 kit/bin/with-database slow/largest-batches.py
-"""
+"""Sends twenty of the largest loads and comparisons at once, to a server that has one core."""
 import os, sys
 sys.path.append(os.path.join(os.path.dirname(__file__), "../test"))
 from harness import PROGRAM, at_once, empty_the_database, get, post, psql, send, serving, statuses
