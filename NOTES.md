@@ -34,11 +34,15 @@
 13. Each island's figures, but for its average, are exactly the sums of its regions' true figures, and
     the two islands add up exactly to the total.
 14. The island subtotals change no other row, for analysts or for advisers.
+15. Up to twenty good loads and comparisons that are sent at once all succeed, whether or not the database
+    has been analyzed. Analyzing it doesn't make them take over twice as long.
+16. A population or a comparison is saved whole and once, or not at all.
 
 ## Other rules
 - Analysts are one team, and any of them may read, publish, withdraw or delete anything.
 - Nothing is edited once it's added. Deleting a scheme or a population that a comparison uses, or a
-  comparison that's published, gets 409.
+  comparison that's published, gets 409. A delete first waits for any comparison or publication that's
+  being made from what it would delete.
 - A population is loaded in one request, and one bad household refuses all of it.
 - A household's reference is unique in its population. Its family type has to fit its numbers of adults
   and children, except that `other` fits any.

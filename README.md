@@ -14,6 +14,9 @@ It needs Postgres 14 or later. Build it with `stet build`, and then:
 That serves http://127.0.0.1:8080 on a development database. To use your own, set `DATABASE_URL`.
 The other settings are `HOST`, `PORT`, `HOSTS` (the names that it answers to) and `MIN_SAMPLE` (10).
 
+Postgres needs no tuning for twenty loads and comparisons to be sent at once. If the server is so short
+of CPU time that it leaves a transaction waiting for 15 s, that request gets 503 and saves nothing.
+
 On a new database, this adds an analyst, compares two schemes and publishes the result:
 
     api() { curl -s -H "Authorization: Bearer $TOKEN" "127.0.0.1:${PORT:-8080}$@"; echo; }
@@ -225,6 +228,8 @@ limit, or making the analysts' or the advisers' tables from that.
 - That a token stops working once it's replaced or revoked, even partway through sending a request.
 - That no route ignores part of its query. The test finds the routes by itself, and sends each one every
   name that any of them takes, and some that none does.
+- That twenty loads and comparisons at once all succeed, and are each saved whole and once, before and
+  after `analyze`. The scripts in slow/ time such batches, and send the largest to one core.
 - Everything else in HTTP and SQL: roles, drilling down, the replies' fields, retries, crashes and
   races, and that the database's rules refuse bad writes and accept good ones.
 - The whole service, against a separate model on 50,000 households (test/full-size.py).

@@ -85,10 +85,10 @@ pub Migrations is db.Schema {
     db_rules.on_update("comparison_is_final", "comparison", "false"),
 
     // The rules below are plain triggers, which check a whole population at a time. As db_rules
-    // they doubled the time of a large write, and comparisons made at once kept conflicting.
+    // they doubled the time of a large write.
     //
     // A trigger passes this function a query, and the write is refused if that finds a row. In a
-    // row's trigger, $1 is its id. A table scan would conflict with other writers, so it uses none.
+    // row's trigger, $1 is its id. It finds rows by index, whatever the statistics say.
     db.step(
       "create_refuse_if_any",
       """
