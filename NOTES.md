@@ -1,13 +1,7 @@
 # Notes
 
 ## Open questions
-- Is it acceptable that a large island's subtotal is sometimes withheld? The ticket withholds only an
-  island that has too few sample households. But a subtotal less its shown regions gives its withheld
-  regions together, and those may be just a few households, as when Nelson's 10 cover Northland's 2.
-  Rule 6 forbids that, and the ticket lets no region's row change, so the subtotal gives way, as "Other
-  rules" says. That's common, since Gisborne may be the North's only withheld region. In 60 trial
-  publications of 4,000 invented households, the South's counts were withheld in 32, and its cost in 4.
-  Choosing covers within each island would show more subtotals, but would change the regions' rows.
+None.
 
 ## What must always hold
 1. Each person pays each band's rate on just the part of their income that's in that band.
@@ -18,8 +12,9 @@
    are those of its households, and a comparison has one outcome for each of them.
 5. Every breakdown gives the same total cost.
 6. An adviser is never sent a cell that's based on too few sample households, and can't get one by
-   subtracting a table's other rows from its total, even by counting a tenth where nobody's income
-   changes as a tenth of the population, all unchanged. A remainder of zero is the one exception.
+   subtracting a table's other rows from its total. That includes a tenth that the table itself shows
+   to be all unchanged, counted as a tenth of the population. A remainder of zero is the one exception.
+   The rule doesn't cover what an adviser knows some other way.
    The island subtotals are part of the table by region, both as rows and as totals of their regions.
 7. Advisers see published tables, and nothing else.
 8. A token that's been replaced or revoked does nothing more, even in a request that's still being sent.
@@ -64,8 +59,8 @@
 - Too few sample households is fewer than `MIN_SAMPLE`, which analysts can't choose. A publication keeps
   and shows the minimum that it was made under, and raising it takes down no older publication.
 - A count of winners, losers or unchanged households is based on the sample households that it counts,
-  and a cost on those whose income changes. So three losers are withheld even in a large group. A zero
-  is shown if the group itself is large enough.
+  and a cost on those whose income changes. So three sample losers withhold even the whole country's
+  counts. A zero is shown if the group itself is large enough.
 - No published figure is rounded or has noise added, since they have to add up exactly.
 - A row's winners, losers and unchanged are withheld together, and its cost separately. A group with no
   sample households is withheld too.
@@ -75,7 +70,7 @@
   changes, every row whose counts are withheld has its cost withheld too. An empty tenth is such a row.
 - An island's cost, or its counts, are also withheld if subtracting its shown regions would expose a few
   households. If the total shows that figure, the other island's is withheld too, since it would give
-  the first. As in any table, a cost of 0 that's left for just a few households exposes them.
+  the first. That goes for a large island too, and even if what's left for those few is a cost of 0.
 - The limits are 50,000 households and 64 MiB for a population, 20 people in a household, 50 bands and
   20 credits in a scheme, $1 billion for an income or a threshold, $1 million for a credit, and 10
   million for a weight.

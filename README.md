@@ -66,7 +66,8 @@ An admin may do all that an analyst may, and an analyst all that an adviser may.
 To drill into a group, give a comparison's `tables`, `costing` or `households` any of `tenth` (1 is the
 poorest), `family_type`, `region` and `outcome` (`winner`, `loser` or `unchanged`). Lists take `limit`,
 and `after` with the last reply's `next`. A write that's repeated with its `Idempotency-Key` is done
-once.
+once. For a day, a repeat gets the first reply, even if what it made has since been withdrawn. So
+publishing again takes a new key.
 
 A name in a query that its route doesn't take gets 400 with that name in `field`, and so does an empty
 filter. Case matters, and a 401 or a 403 comes first. An empty `after` means the first page, and
@@ -126,8 +127,9 @@ Marlborough, West Coast, Canterbury, Otago and Southland. There's no filter by i
 
 A published subtotal counts its withheld regions too. Its cost, or its counts, are `null` if they come
 from too few sample households, or if subtracting its shown regions would leave a figure that does. So
-even a large island may be withheld. If the total shows that figure, the other island's is then withheld
-too, unless the first has no households.
+even a large island may be withheld, and even where that remainder would be a cost of 0. If the total
+shows that figure, the other island's is then withheld too, unless the first has no households. No
+region's row is changed so that a subtotal can be shown.
 
 ## What an adviser can still work out
 Withholding doesn't make a figure secret, so it suits invented households and wouldn't do for real ones.
@@ -140,6 +142,8 @@ An adviser can sometimes work one out:
   With no unchanged households either, every household in a tiny group is known to win.
 - **From knowing whom a proposal affects.** Someone who knows that a top-rate rise can't touch the first
   tenth can count it as all unchanged, even though its figures are withheld.
+- **From dividing a shown cost by a flat amount.** If each winner is known to gain $500, a cost of
+  $850,000 means 1,700 winners, even though the row's counts are withheld.
 
 A publication never changes. So one that was made under a lower `MIN_SAMPLE`, or before tenths' costs
 were withheld with their counts, shows what it did then until an analyst withdraws it. One that was made
@@ -187,7 +191,8 @@ The costing:
 The advisers' tables, where "a few" is at least one sample household, but fewer than `MIN_SAMPLE`:
 - Each figure that's shown is the true one, and its group has at least `MIN_SAMPLE` sample households.
 - A cost is withheld if just a few of its group's incomes change. All three counts are withheld if just a
-  few win, a few lose or a few are unchanged. That goes for the total too, however large the population.
+  few win, a few lose or a few are unchanged. That goes for the total too, however large the population,
+  so three sample losers withhold the whole country's counts.
 - Subtracting one breakdown's shown rows, or a shown island, from a shown total never leaves a figure
   that comes from just a few. Nor does subtracting an island's shown regions from it, whether the island
   is shown or is worked out as the total less the other.

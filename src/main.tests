@@ -885,6 +885,22 @@ test "a comparison is published once, and stays until that's withdrawn" {
   })
 }
 
+test "a repeated publication gets its first reply even once it's withdrawn, and publishes nothing" {
+  with_server(() => {
+    ann = add_user("ann", :analyst)
+    comparison = compare(ann, four_households())
+    first = publish(ann.with_header("idempotency-key", "k"), comparison)
+    expect ann.delete("/publications/{first.int_at("id")}").status() == 204
+
+    repeat = publish(ann.with_header("idempotency-key", "k"), comparison)
+    expect repeat.status() == 201 and repeat.body == first.body
+    expect ann.get("/publications").int_at("items.size") == 0
+
+    expect publish(ann.with_header("idempotency-key", "new"), comparison).status() == 201
+    expect ann.get("/publications").int_at("items.size") == 1
+  })
+}
+
 test "analysts are told which comparison was published, and advisers aren't" {
   with_server(() => {
     (ann, vic) = (add_user("ann", :analyst), add_user("vic", :adviser))
