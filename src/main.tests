@@ -165,6 +165,8 @@ fn add_scheme(analyst: TestClient, bands: Str, credits: Str = "[]") -> Reply {
 }
 
 const flat_20: Str = `[{"from":0,"rate":0.2}]`
+const flat_19: Str = `[{"from":0,"rate":0.19}]`
+const no_tax: Str = `[{"from":0,"rate":0}]`
 
 const child_credit: Str =
   `[{"name":"Child","per":"child","amount":5000,"threshold":40000,"abatement_rate":0.25}]`
@@ -206,6 +208,16 @@ test "bands and credits that make no sense are refused" {
   })
 }
 
+test "a scheme may have 50 bands, and no more" {
+  bands = List.filled_by(51, at => json.object().int("from", at).int("rate", 0).finish())
+  with_server(() => {
+    ann = add_user("ann", :analyst)
+    expect is_refused_for(add_scheme(ann, "[{bands.join(",")}]"), "bands")
+    expect ann.get("/schemes").int_at("items.size") == 0
+    expect add_scheme(ann, "[{bands[..50].join(",")}]").status() == 201
+  })
+}
+
 // ## Populations
 
 fn add_population(analyst: TestClient, households: [Text]) -> Reply {
@@ -223,6 +235,11 @@ fn household(reference: Str, weight: Str, region: Str, family: Str, people: [(In
 
 fn single(reference: Str, income: Int, region: Str = "otago") -> Text {
   household(reference, "100", region, "single", [(30, income)])
+}
+
+// A single person who stands for just one household.
+fn unweighted(reference: Str, income: Int) -> Text {
+  household(reference, "1", "otago", "single", [(40, income)])
 }
 
 fn four_households() -> List<Text> {
@@ -275,6 +292,15 @@ test "one bad household refuses the whole population, and is pointed out" {
     }
 
     expect add_population(ann, []).status() == 400
+    expect ann.get("/populations").int_at("items.size") == 0
+  })
+}
+
+test "a household of 21 people is refused" {
+  with_server(() => {
+    ann = add_user("ann", :analyst)
+    crowd = household("a", "1", "otago", "other", List.filled(21, (40, 0)))
+    expect is_refused_for(add_population(ann, [crowd]), "households[0].people")
     expect ann.get("/populations").int_at("items.size") == 0
   })
 }
@@ -495,6 +521,53 @@ test "households keep their tenths under a proposal that reverses their order" {
   })
 }
 
+test "a household that earns more ranks lower, if its credits shrink by more than that" {
+  credit: Text =
+    `{"name":"A credit","per":"household","amount":1000,"threshold":10000,"abatement_rate":0.6}`
+  with_server(() => {
+    ann = add_user("ann", :analyst)
+    _ = add_population(ann, [unweighted("a", 10_000), unweighted("b", 11_000)])
+    _ = add_scheme(ann, no_tax, "[{credit},{credit}]")
+    _ = add_scheme(ann, no_tax)
+    _ = post_comparison(ann, 1, 1, 2)
+    listed = ann.get("/comparisons/1/households")
+    expect column(listed, "items", "reference") == "b a"
+    expect column(listed, "items", "baseline_income") == "11800.00 12000.00"
+    expect column(listed, "items", "tenth") == "3 8"
+    expect ann.get("/comparisons/1/tables").json_at("total.cost") == "-2800.0000"
+  })
+}
+
+test "paging through equal incomes gives each household once, in order of reference" {
+  with_server(() => {
+    ann = add_user("ann", :analyst)
+    _ = add_population(ann, ["a", "9", "B", "10"].map(reference => unweighted(reference, 30_000)))
+    _ = add_scheme(ann, no_tax)
+    _ = post_comparison(ann, 1, 1, 1)
+    var after = ""
+    for (reference, expected_tenth) in [("10", "2"), ("9", "4"), ("B", "7"), ("a", "9")] {
+      page = ann.get("/comparisons/1/households?limit=1&after={after}")
+      expect column(page, "items", "reference") == reference
+      expect column(page, "items", "tenth") == expected_tenth
+      if reference == "a" { expect not page.contains("next") } else { after = page.text_at("next") }
+    }
+  })
+}
+
+test "an average change that's halfway between two cents goes to the even one" {
+  (income, cost, average) = each((1, "0.0100", "0.00"), (3, "0.0300", "0.02"))
+  with_server(() => {
+    ann = add_user("ann", :analyst)
+    _ = add_population(ann, [unweighted("a", 0), unweighted("b", income)])
+    _ = add_scheme(ann, flat_20)
+    _ = add_scheme(ann, flat_19)
+    _ = post_comparison(ann, 1, 1, 2)
+    tables = ann.get("/comparisons/1/tables")
+    expect tables.json_at("total.cost") == cost
+    expect tables.json_at("total.average_change") == average
+  })
+}
+
 // ## Conditions and chains
 
 const five_households: List<Text> = [
@@ -656,6 +729,25 @@ test "a scheme shows back just the fields that it was given" {
     _ = add_scheme(ann, flat_20, family_credits)
     shown = ann.get("/schemes/1").json_at("credits")
     expect shown.replace(".00,", ",").replace("00}", "}") == family_credits
+  })
+}
+
+test "a null is the same as a field that's left out, and a family type may repeat" {
+  credit = `[{"name":"Grant","per":"household","amount":500,"threshold":0,"abatement_rate":0,`
+    + `"family_types":["single","single"],"first_amount":null,"min_age":null,"max_age":null,`
+    + `"min_hours":null,"abates_after":null}]`
+  with_server(() => {
+    ann = add_user("ann", :analyst)
+    _ = add_population(ann, [unweighted("a", 0).replace(`"income":0`, `"income":0,"hours":null`)])
+    _ = add_scheme(ann, no_tax)
+    _ = add_scheme(ann, no_tax, credit)
+    _ = post_comparison(ann, 1, 1, 2)
+    expect ann.get("/populations/1/households").json_at("items.0.people")
+      == `[{"age":40,"income":0.00}]`
+    expect ann.get("/schemes/2").json_at("credits")
+      == `[{"name":"Grant","per":"household","amount":500.00,"family_types":["single","single"],`
+        + `"threshold":0.00,"abatement_rate":0.0000}]`
+    expect ann.get("/comparisons/1/tables").json_at("total.cost") == "500.0000"
   })
 }
 
@@ -867,6 +959,18 @@ test "a publication outlasts a restart, and keeps the minimum that it was made u
 
     after = ann.get("/publications/{publish(ann, compare(ann, three_regions())).int_at("id")}")
     expect column(after, "tables.by_region", "losers").starts_with("200.00 1200.00 1000.00 null")
+  })
+}
+
+test "under a minimum of 15, a total of 15 households is shown, and one of 14 isn't" {
+  (count, total) = each((14, all_withheld), (15, "150.0000 15.00 0.00 0.00"))
+  test_db.run(main, database.Migrations.steps, settings: ["MIN_SAMPLE=15"], () => {
+    ann = add_user("ann", :analyst)
+    _ = add_population(ann, List.filled_by(count, at => unweighted("h{at}", 1_000)))
+    _ = add_scheme(ann, flat_20)
+    _ = add_scheme(ann, flat_19)
+    shown = as_published(ann, post_comparison(ann, 1, 1, 2).int_at("id"))
+    expect figures(shown, "total") == total and shown.int_at("tables.min_sample") == 15
   })
 }
 
@@ -1519,6 +1623,19 @@ fn set_up_team(name: Str) -> Customer {
 test "advisers reach nothing but published tables" {
   set_time_limit(5m)
   access_test.run(with_server, set_up_team, [:shared("/*")], read_rows: test_db.rows)
+}
+
+test "a write to an id that nothing has gets 404" {
+  with_server(() => {
+    _ = publish(admin(), compare(admin(), four_households()))
+    for list in ["schemes", "populations", "comparisons", "publications"] {
+      expect admin().delete("/{list}/99").status() == 404
+    }
+
+    for method in ["POST", "DELETE"] {
+      expect admin().call(method, "/accounts/99/token", "").status() == 404
+    }
+  })
 }
 
 test "the database refuses to change anything that an analyst has added" {
