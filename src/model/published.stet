@@ -285,7 +285,7 @@ pub fn for_advisers(tables: Tables, least: MinSample) -> PublishedTables {
   }
 
   by_region = published_rows(:region, tables.by_region, tables.total, least)
-  island_subtotals = published_islands(tables, by_region, least)
+  island_subtotals = published_islands(tables, least)
 
   // A small island's households are in its withheld regions, so it needs no cover of its own.
   prove every figure: Figure {
@@ -360,12 +360,8 @@ fn published_rows(
   found
 }
 
-fn published_islands(
-  tables: Tables,
-  by_region: [PublishedRow],
-  least: MinSample,
-) -> List<PublishedRow> {
-  proved require are_safe(by_region, tables.by_region, least)
+fn published_islands(tables: Tables, least: MinSample) -> List<PublishedRow> {
+  spec by_region = published_rows(:region, tables.by_region, tables.total, least)
   claim never panics
   claim are_named_for(result, :island) and are_safe(result, tables.by_island, least)
   claim every figure: Figure {
@@ -376,14 +372,12 @@ fn published_islands(
   total = Sample.of(tables.total)
   islands = tables.by_island.map(row => Sample.of(row))
   regions = tables.by_region.map(row => Sample.of(row))
-  shows_cost = by_region.map(row => row.cost is not none)
-  shows_counts = by_region.map(row => row.winners is not none)
-  costs = withholding.shown_islands(islands, regions, shows_cost, total, :cost, least)
-  counts = withholding.shown_islands(islands, regions, shows_counts, total, :counts, least)
-  proof samples_tell_what_is_left(by_region, tables.by_region, regions, shows_cost, :cost, least)
-  proof samples_tell_what_is_left(
-    by_region, tables.by_region, regions, shows_counts, :counts, least,
-  )
+  region_costs = withholding.shown_rows(regions, total, :cost, least)
+  region_counts = withholding.shown_rows(regions, total, :counts, least)
+  costs = withholding.shown_islands(islands, region_costs, total, :cost, least)
+  counts = withholding.shown_islands(islands, region_counts, total, :counts, least)
+  proof subtracting_from_islands(by_region, tables, region_costs, :cost, least)
+  proof subtracting_from_islands(by_region, tables, region_counts, :counts, least)
   List.filled_by(islands.size, at => {
     published_row(groups[at], tables.by_island[at], costs[at] is not none, counts[at] is not none)
   })

@@ -69,7 +69,7 @@ test "an unaffected tenth that covers another's counts withholds both their cost
   expect tenth_costs([(10, 0, 10), (0, 0, 20), (0, 17, 3)]) == "+++"
 }
 
-test "so does a tenth that's small or empty, even if the total's counts are withheld" {
+test "a small or empty tenth withholds costs along with counts, even if the total has no counts" {
   expect tenth_costs([(0, 0, 0), (15, 0, 0), (20, 0, 0), (0, 17, 3)]) == "-++-"
 
   // The second covers the small one's cost, as it would in any table.
@@ -82,8 +82,8 @@ fn island_pattern(north: [Group], south: [Group], figure: Figure) -> Text {
   for at, sample in north { regions[Int(Region.northland) + at] = total_of([sample]) }
   for at, sample in south { regions[Int(Region.tasman) + at] = total_of([sample]) }
   total = total_of(north + south)
-  shows_region = shown_rows(regions, total, figure, 10).map(row => row is not none)
-  shown_islands([total_of(north), total_of(south)], regions, shows_region, total, figure, 10)
+  shown_regions = shown_rows(regions, total, figure, 10)
+  shown_islands([total_of(north), total_of(south)], shown_regions, total, figure, 10)
     .map(row => if row is none { "-" } else { "+" })
     .join("")
 }

@@ -54,17 +54,14 @@ proof fn islands_agree(
   require regions == other_regions, all_look_alike(one.by_region, another.by_region, regions)
   require Sample.of(one.total) == Sample.of(another.total)
 
-  spec shown = published_islands(one, regions, least)
-  spec other = published_islands(another, other_regions, least)
+  spec shown = published_islands(one, least)
+  spec other = published_islands(another, least)
   claim if all_look_alike(one.by_island, another.by_island, shown) { other == shown }
 
-  spec samples = one.by_region.map(row => Sample.of(row))
-  spec costs = regions.map(row => row.shows(:cost))
-  spec counts = regions.map(row => row.shows(:counts))
-  samples_tell_what_is_left(regions, one.by_region, samples, costs, :cost, least)
-  samples_tell_what_is_left(regions, one.by_region, samples, counts, :counts, least)
-  samples_tell_what_is_left(other_regions, another.by_region, samples, costs, :cost, least)
-  samples_tell_what_is_left(other_regions, another.by_region, samples, counts, :counts, least)
+  prove identical(
+    one.by_region.map(row => Sample.of(row)),
+    another.by_region.map(row => Sample.of(row)),
+  )
   if all_look_alike(one.by_island, another.by_island, shown) {
     prove every island: Island {
       other[Int(island)].shows(:cost) == shown[Int(island)].shows(:cost)
@@ -127,11 +124,11 @@ proof fn subtracting_leaves_the_withheld(
   }
 
   spec whole = Sample.of(total)
-  claim withholding.left_over(shown, whole, :winners)
+  claim withholding.true_remainder(shown, whole, :winners)
     == withheld(rows, groups, figure, :sample_winners)
-  claim withholding.left_over(shown, whole, :losers)
+  claim withholding.true_remainder(shown, whole, :losers)
     == withheld(rows, groups, figure, :sample_losers)
-  claim withholding.left_over(shown, whole, :unchanged)
+  claim withholding.true_remainder(shown, whole, :unchanged)
     == withheld(rows, groups, figure, :sample_unchanged)
 }
 
@@ -189,38 +186,82 @@ proof fn known_sizes_give_nothing_away(rows: [PublishedRow], tenths: [Tally], le
   }
 }
 
-proof fn samples_tell_what_is_left(
+// An island less its shown regions is its withheld regions.
+proof fn subtracting_from_islands(
   rows: [PublishedRow],
-  regions: [Tally],
-  samples: [Sample],
-  shows: [Bool],
+  tables: Tables,
+  shown: [Sample?],
   figure: Figure,
   least: MinSample,
 ) {
-  require rows.size == regions.size == samples.size == shows.size == Region.all.size
+  require rows.size == shown.size == Region.all.size
   require every at, row in rows {
-    shows[at] == row.shows(figure) and samples[at] == Sample.of(regions[at])
+    (shown[at] is not none) == row.shows(figure)
+      and if shown[at] is some(sample) { sample == Sample.of(tables.by_region[at]) }
   }
 
   claim every island: Island {
-    withholding.is_exposing(island, samples, shows, figure, least)
-      == leaves_a_few(island, rows, regions, figure, least)
+    withholding.is_any_exposed(
+      withholding.true_regions_on(island, shown),
+      Sample.of(tables.by_island[Int(island)]),
+      figure,
+      least,
+    ) == leaves_a_few(island, rows, tables.by_region, figure, least)
+  } by {
+    island_leaves_its_withheld(island, rows, tables, shown, figure)
+  }
+}
+
+proof fn island_leaves_its_withheld(
+  island: Island,
+  rows: [PublishedRow],
+  tables: Tables,
+  shown: [Sample?],
+  figure: Figure,
+) {
+  require rows.size == shown.size == Region.all.size
+  require every at, row in rows {
+    (shown[at] is not none) == row.shows(figure)
+      and if shown[at] is some(sample) { sample == Sample.of(tables.by_region[at]) }
   }
 
-  prove every island: Island {
-    withholding.left_on(island, samples, shows, :winners)
-      == withheld_on(island, rows, regions, figure, :sample_winners)
+  spec own = withholding.true_regions_on(island, shown)
+  spec whole = Sample.of(tables.by_island[Int(island)])
+  claim withholding.true_remainder(own, whole, :winners)
+    == withheld_on(island, rows, tables.by_region, figure, :sample_winners)
+  claim withholding.true_remainder(own, whole, :losers)
+    == withheld_on(island, rows, tables.by_region, figure, :sample_losers)
+  claim withholding.true_remainder(own, whole, :unchanged)
+    == withheld_on(island, rows, tables.by_region, figure, :sample_unchanged)
+
+  prove whole.winners == sum_on(Region.all, island, tables.by_region, :sample_winners)
+  prove whole.losers == sum_on(Region.all, island, tables.by_region, :sample_losers)
+  prove whole.unchanged == sum_on(Region.all, island, tables.by_region, :sample_unchanged)
+  shown_regions_are_subtracted(Region.all, island, rows, tables.by_region, shown, whole, figure)
+}
+
+proof fn shown_regions_are_subtracted(
+  among: [Region],
+  island: Island,
+  rows: [PublishedRow],
+  regions: [Tally],
+  shown: [Sample?],
+  whole: Sample,
+  figure: Figure,
+) {
+  require rows.size == regions.size == shown.size == Region.all.size
+  require every at, row in rows {
+    (shown[at] is not none) == row.shows(figure)
+      and if shown[at] is some(sample) { sample == Sample.of(regions[at]) }
   }
 
-  prove every island: Island {
-    withholding.left_on(island, samples, shows, :losers)
-      == withheld_on(island, rows, regions, figure, :sample_losers)
-  }
-
-  prove every island: Island {
-    withholding.left_on(island, samples, shows, :unchanged)
-      == withheld_on(island, rows, regions, figure, :sample_unchanged)
-  }
+  spec own = among.map(region => if region.island() == island { shown[Int(region)] } else { none })
+  claim withholding.true_remainder(own, whole, :winners)
+    == whole.winners - shown_on(among, island, rows, regions, figure, :sample_winners)
+  claim withholding.true_remainder(own, whole, :losers)
+    == whole.losers - shown_on(among, island, rows, regions, figure, :sample_losers)
+  claim withholding.true_remainder(own, whole, :unchanged)
+    == whole.unchanged - shown_on(among, island, rows, regions, figure, :sample_unchanged)
 }
 
 // A shown region has none or enough of each kind, so an island's few are in its withheld regions.

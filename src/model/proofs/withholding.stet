@@ -14,11 +14,11 @@ proof fn cover_ends_an_exposure(
     and shown[at] is some(cover)
     and cover.supports(figure, least)
     and cover.count(exposed) > 0
-  require figure.rests_on(exposed) and is_few(left_over(shown, total, exposed), least)
-  require if exposed == :everyone { not is_few(left_over(shown, total, :changed), least) }
-  require left_over(shown, total, :winners) >= 0,
-    left_over(shown, total, :losers) >= 0,
-    left_over(shown, total, :unchanged) >= 0
+  require figure.rests_on(exposed) and is_few(true_remainder(shown, total, exposed), least)
+  require if exposed == :everyone { not is_few(true_remainder(shown, total, :changed), least) }
+  require true_remainder(shown, total, :winners) >= 0,
+    true_remainder(shown, total, :losers) >= 0,
+    true_remainder(shown, total, :unchanged) >= 0
   claim exposures_left(shown.with_item_at(at, none), total, figure, least)
     < exposures_left(shown, total, figure, least)
 }
@@ -31,9 +31,9 @@ proof fn withholding_more_exposes_nothing(
   least: MinSample,
 ) {
   require 0 <= at < shown.size and if shown[at] is some(row) { row.supports(:cost, least) }
-  require left_over(shown, total, :winners) >= 0,
-    left_over(shown, total, :losers) >= 0,
-    left_over(shown, total, :unchanged) >= 0
+  require true_remainder(shown, total, :winners) >= 0,
+    true_remainder(shown, total, :losers) >= 0,
+    true_remainder(shown, total, :unchanged) >= 0
   claim exposures_left(shown.with_item_at(at, none), total, :cost, least)
     <= exposures_left(shown, total, :cost, least)
 }
