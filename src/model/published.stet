@@ -112,43 +112,49 @@ spec fn hide_each_other_as_tenths(rows: [PublishedRow], tenths: [Tally], least: 
   )
 }
 
-// Whether this is the cost of a tenth whose counts are withheld, along with an unaffected tenth's.
-spec fn goes_with_counts(
-  breakdown: Breakdown,
-  rows: [PublishedRow],
-  tallies: [Tally],
-  figure: Figure,
-  row: PublishedRow,
-) -> Bool {
-  breakdown == :tenth
-    and figure == :cost
-    and not row.shows(:counts)
-    and any at in 0..min(rows.size, tallies.size) {
-      not rows[at].shows(:counts) and is_unaffected(tallies[at])
-    }
+// Whether this tenth's counts are withheld along with an unaffected tenth's, so that its cost has
+// to be withheld too.
+spec fn cost_goes_with_counts(rows: [PublishedRow], tenths: [Tally], row: PublishedRow) -> Bool {
+  not row.shows(:counts) and any at in 0..min(rows.size, tenths.size) {
+    not rows[at].shows(:counts) and is_unaffected(tenths[at])
+  }
 }
 
-// Whether every row that's large enough shows this figure, but for those that are needed as covers,
-// and for a cost that goes with its counts.
+// Whether every tenth that's large enough shows its cost, but for the covers, and for the costs
+// that go with their counts.
+spec fn tenths_show_enough_costs(
+  rows: [PublishedRow],
+  tenths: [Tally],
+  total: Tally,
+  least: Int,
+) -> Bool {
+  range_list(0, min(rows.size, tenths.size)).count(at => {
+    is_well_based(tenths[at], :cost, least)
+      and not rows[at].shows(:cost)
+      and not cost_goes_with_counts(rows, tenths, rows[at])
+  }) <= covers_allowed(tenths, total, :cost, least)
+}
+
+// Whether every row that's large enough shows this figure, but for those that are needed as covers.
 spec fn shows_enough(
-  breakdown: Breakdown,
   rows: [PublishedRow],
   tallies: [Tally],
   total: Tally,
   figure: Figure,
   least: Int,
 ) -> Bool {
-  covers = withholding.covers_allowed(
+  range_list(0, min(rows.size, tallies.size)).count(at => {
+    is_well_based(tallies[at], figure, least) and not rows[at].shows(figure)
+  }) <= covers_allowed(tallies, total, figure, least)
+}
+
+spec fn covers_allowed(tallies: [Tally], total: Tally, figure: Figure, least: Int) -> Int {
+  withholding.covers_allowed(
     tallies.map(tally => Sample.of(tally)),
     Sample.of(total),
     figure,
     least,
   )
-  range_list(0, min(rows.size, tallies.size)).count(at => {
-    is_well_based(tallies[at], figure, least)
-      and not rows[at].shows(figure)
-      and not goes_with_counts(breakdown, rows, tallies, figure, rows[at])
-  }) <= covers
 }
 
 // The sum of a measure over an island's regions that withhold this figure.
@@ -251,50 +257,48 @@ pub fn for_advisers(tables: Tables, least: MinSample) -> PublishedTables {
 
   // If an unaffected tenth's counts are withheld, no tenth shows a cost without its counts.
   claim every row in result.by_tenth {
-    if goes_with_counts(:tenth, result.by_tenth, tables.by_tenth, :cost, row) { row.cost is none }
+    if cost_goes_with_counts(result.by_tenth, tables.by_tenth, row) { row.cost is none }
   }
 
   // Nothing is withheld without a reason.
   claim every figure: Figure {
     result.total.shows(figure) == is_well_based(tables.total, figure, least)
-      and shows_enough(:tenth, result.by_tenth, tables.by_tenth, tables.total, figure, least)
-      and shows_enough(
-        :family_type, result.by_family_type, tables.by_family_type, tables.total, figure, least,
-      )
-      and shows_enough(:region, result.by_region, tables.by_region, tables.total, figure, least)
+      and shows_enough(result.by_family_type, tables.by_family_type, tables.total, figure, least)
+      and shows_enough(result.by_region, tables.by_region, tables.total, figure, least)
   }
 
-  spec islands = result.island_subtotals else []
-  claim are_named_for(islands, :island) and are_safe(islands, tables.by_island, least)
+  claim shows_enough(result.by_tenth, tables.by_tenth, tables.total, :counts, least)
+  claim tenths_show_enough_costs(result.by_tenth, tables.by_tenth, tables.total, least)
+
+  spec subtotals = result.island_subtotals else []
+  claim are_named_for(subtotals, :island) and are_safe(subtotals, tables.by_island, least)
 
   // No subtraction among the total, the islands and the regions singles out a few households.
   claim every figure: Figure {
-    if result.total.shows(figure) { hide_each_other(islands, tables.by_island, figure, least) }
+    if result.total.shows(figure) { hide_each_other(subtotals, tables.by_island, figure, least) }
   }
 
   claim every figure: Figure {
     every island: Island {
-      if is_known(island, islands, result.total, figure) {
+      if is_known(island, subtotals, result.total, figure) {
         not leaves_a_few(island, result.by_region, tables.by_region, figure, least)
       }
     }
   }
 
   claim every figure: Figure {
-    islands_show_enough(islands, result.by_region, tables, figure, least)
+    islands_show_enough(subtotals, result.by_region, tables, figure, least)
   }
 
-  by_region = published_rows(:region, tables.by_region, tables.total, least)
-  island_subtotals = published_islands(tables, least)
+  tenths = choose_tenths(tables, least)
+  family_types = choose_rows(tables.by_family_type, tables.total, least)
+  regions = choose_rows(tables.by_region, tables.total, least)
+  islands = choose_islands(tables, regions, least)
 
-  // A small island's households are in its withheld regions, so it needs no cover of its own.
-  prove every figure: Figure {
-    if is_well_based(tables.total, figure, least) {
-      hide_each_other(island_subtotals, tables.by_island, figure, least)
-    }
-  } by {
-    islands_hide_each_other(island_subtotals, by_region, tables, figure, least)
-  }
+  proof tenths_keep_the_rules(tables, least)
+  proof rows_keep_the_rules(:family_type, tables.by_family_type, tables.total, least)
+  proof rows_keep_the_rules(:region, tables.by_region, tables.total, least)
+  proof islands_keep_the_rules(tables, least)
 
   PublishedTables {
     min_sample: least,
@@ -304,82 +308,58 @@ pub fn for_advisers(tables: Tables, least: MinSample) -> PublishedTables {
       shows_cost: withholding.if_enough(Sample.of(tables.total), :cost, least) is not none,
       shows_counts: withholding.if_enough(Sample.of(tables.total), :counts, least) is not none,
     ),
-    by_tenth: published_rows(:tenth, tables.by_tenth, tables.total, least),
-    by_family_type: published_rows(:family_type, tables.by_family_type, tables.total, least),
-    by_region,
-    island_subtotals,
+    by_tenth: published_rows(:tenth, tables.by_tenth, tenths),
+    by_family_type: published_rows(:family_type, tables.by_family_type, family_types),
+    by_region: published_rows(:region, tables.by_region, regions),
+    island_subtotals: published_rows(:island, tables.by_island, islands),
   }
 }
 
-fn published_rows(
-  breakdown: Breakdown,
-  rows: [Tally],
-  total: Tally,
-  least: MinSample,
-) -> List<PublishedRow> {
-  proved require rows.size == breakdown.row_count() and tallies.adds_up(rows, total)
-  claim never panics
-  claim are_named_for(result, breakdown) and are_safe(result, rows, least)
-  claim every figure: Figure { shows_enough(breakdown, result, rows, total, figure, least) }
-  claim every figure: Figure {
-    if is_well_based(total, figure, least) { hide_each_other(result, rows, figure, least) }
+// Which of a table's rows show each figure.
+data Choice { costs: List<Sample?>, counts: List<Sample?> }
+
+fn choose_rows(groups: [Tally], total: Tally, least: MinSample) -> Choice {
+  proved require tallies.adds_up(groups, total)
+  claim result.costs.size == result.counts.size == groups.size
+
+  samples = groups.map(group => Sample.of(group))
+  Choice {
+    costs: withholding.shown_rows(samples, Sample.of(total), :cost, least),
+    counts: withholding.shown_rows(samples, Sample.of(total), :counts, least),
   }
-
-  claim every row in result {
-    if goes_with_counts(breakdown, result, rows, :cost, row) { row.cost is none }
-  }
-
-  claim if breakdown == :tenth and is_well_based(total, :counts, least) {
-    hide_each_other_as_tenths(result, rows, least)
-  }
-
-  groups = breakdown.groups()
-  samples = rows.map(row => Sample.of(row))
-  counts = withholding.shown_rows(samples, Sample.of(total), :counts, least)
-  costs = if breakdown is :tenth {
-    withholding.shown_tenth_costs(samples, Sample.of(total), counts, least)
-  } else {
-    withholding.shown_rows(samples, Sample.of(total), :cost, least)
-  }
-
-  found = List.filled_by(rows.size, at => {
-    published_row(groups[at], rows[at], costs[at] is not none, counts[at] is not none)
-  })
-
-  proof subtracting_leaves_the_withheld(found, rows, total, costs, :cost)
-  proof subtracting_leaves_the_withheld(found, rows, total, counts, :counts)
-  spec usual_costs = withholding.shown_rows(samples, Sample.of(total), :cost, least)
-  proof little_more_is_withheld(breakdown, found, rows, total, usual_costs, :cost, least)
-  proof little_more_is_withheld(breakdown, found, rows, total, counts, :counts, least)
-  prove if breakdown == :tenth and is_well_based(total, :counts, least) {
-    hide_each_other_as_tenths(found, rows, least)
-  } by {
-    known_sizes_give_nothing_away(found, rows, least)
-  }
-
-  found
 }
 
-fn published_islands(tables: Tables, least: MinSample) -> List<PublishedRow> {
-  spec by_region = published_rows(:region, tables.by_region, tables.total, least)
-  claim never panics
-  claim are_named_for(result, :island) and are_safe(result, tables.by_island, least)
-  claim every figure: Figure {
-    islands_show_enough(result, by_region, tables, figure, least)
-  }
-
-  groups = Breakdown.island.groups()
+fn choose_tenths(tables: Tables, least: MinSample) -> Choice {
+  tenths = tables.by_tenth.map(tenth => Sample.of(tenth))
   total = Sample.of(tables.total)
-  islands = tables.by_island.map(row => Sample.of(row))
-  regions = tables.by_region.map(row => Sample.of(row))
-  region_costs = withholding.shown_rows(regions, total, :cost, least)
-  region_counts = withholding.shown_rows(regions, total, :counts, least)
-  costs = withholding.shown_islands(islands, region_costs, total, :cost, least)
-  counts = withholding.shown_islands(islands, region_counts, total, :counts, least)
-  proof subtracting_from_islands(by_region, tables, region_costs, :cost, least)
-  proof subtracting_from_islands(by_region, tables, region_counts, :counts, least)
-  List.filled_by(islands.size, at => {
-    published_row(groups[at], tables.by_island[at], costs[at] is not none, counts[at] is not none)
+  counts = withholding.shown_rows(tenths, total, :counts, least)
+  Choice { costs: withholding.shown_tenth_costs(tenths, total, counts, least), counts }
+}
+
+fn choose_islands(tables: Tables, regions: Choice, least: MinSample) -> Choice {
+  proved require regions.costs.size == regions.counts.size == Region.all.size
+
+  islands = tables.by_island.map(island => Sample.of(island))
+  total = Sample.of(tables.total)
+  Choice {
+    costs: withholding.shown_islands(islands, regions.costs, total, :cost, least),
+    counts: withholding.shown_islands(islands, regions.counts, total, :counts, least),
+  }
+}
+
+fn published_rows(breakdown: Breakdown, groups: [Tally], choice: Choice) -> List<PublishedRow> {
+  proved require groups.size == choice.costs.size == choice.counts.size == breakdown.row_count()
+  claim never panics
+  claim are_named_for(result, breakdown)
+
+  names = breakdown.groups()
+  List.filled_by(groups.size, at => {
+    published_row(
+      names[at],
+      groups[at],
+      choice.costs[at] is not none,
+      choice.counts[at] is not none,
+    )
   })
 }
 

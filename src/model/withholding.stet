@@ -285,6 +285,7 @@ pub fn shown_tenth_costs(
     counts[at] is none and tenths[at].winners + tenths[at].losers == 0
   }
 
+  claim shown_rows(tenths, total, :cost, least) returns _  // so that a lemma can use `usual`
   claim result.size == tenths.size
   claim every at in 0..tenths.size {
     result[at] == if would_tell and counts[at] is none { none } else { usual[at] }

@@ -35,79 +35,185 @@ pub proof fn withheld_figures_make_no_difference(one: Tables, another: Tables, l
     other == shown
   }
 
-  rows_agree(:tenth, one.by_tenth, one.total, another.by_tenth, another.total, least)
-  rows_agree(
+  tenths_agree(one, another, least)
+  tables_agree(
     :family_type, one.by_family_type, one.total, another.by_family_type, another.total, least,
   )
-  rows_agree(:region, one.by_region, one.total, another.by_region, another.total, least)
-  islands_agree(one, shown.by_region, another, other.by_region, least)
+  tables_agree(:region, one.by_region, one.total, another.by_region, another.total, least)
+  islands_agree(one, another, least)
 }
 
-proof fn islands_agree(
-  one: Tables,
-  regions: [PublishedRow],
-  another: Tables,
-  other_regions: [PublishedRow],
-  least: MinSample,
-) {
-  require are_safe(regions, one.by_region, least), are_safe(other_regions, another.by_region, least)
-  require regions == other_regions, all_look_alike(one.by_region, another.by_region, regions)
-  require Sample.of(one.total) == Sample.of(another.total)
-
-  spec shown = published_islands(one, least)
-  spec other = published_islands(another, least)
-  claim if all_look_alike(one.by_island, another.by_island, shown) { other == shown }
-
-  prove identical(
-    one.by_region.map(row => Sample.of(row)),
-    another.by_region.map(row => Sample.of(row)),
-  )
-  if all_look_alike(one.by_island, another.by_island, shown) {
-    prove every island: Island {
-      other[Int(island)].shows(:cost) == shown[Int(island)].shows(:cost)
-    }
-
-    prove every island: Island {
-      other[Int(island)].shows(:counts) == shown[Int(island)].shows(:counts)
-    }
-
-    prove other[0] == shown[0] and other[1] == shown[1]
-  }
-}
-
-proof fn rows_agree(
+proof fn tables_agree(
   breakdown: Breakdown,
-  rows: [Tally],
+  groups: [Tally],
   total: Tally,
   others: [Tally],
   other_total: Tally,
   least: MinSample,
 ) {
-  require tallies.adds_up(rows, total), tallies.adds_up(others, other_total)
-  require rows.size == breakdown.row_count(), Sample.of(total) == Sample.of(other_total)
+  require tallies.adds_up(groups, total), tallies.adds_up(others, other_total)
+  require groups.size == others.size == breakdown.row_count(),
+    Sample.of(total) == Sample.of(other_total)
 
-  spec shown = published_rows(breakdown, rows, total, least)
+  spec choice = choose_rows(groups, total, least)
+  spec other_choice = choose_rows(others, other_total, least)
+  spec shown = published_rows(breakdown, groups, choice)
+  claim if all_look_alike(groups, others, shown) {
+    identical(choice, other_choice) and published_rows(breakdown, others, other_choice) == shown
+  }
 
-  require all_look_alike(rows, others, shown)
+  if all_look_alike(groups, others, shown) {
+    samples_agree(groups, others, shown)
+    prove identical(choice, other_choice)
+    rows_agree(breakdown, groups, others, choice)
+  }
+}
 
-  claim published_rows(breakdown, others, other_total, least) == shown
+proof fn tenths_agree(one: Tables, another: Tables, least: MinSample) {
+  require Sample.of(one.total) == Sample.of(another.total)
 
-  spec samples = rows.map(row => Sample.of(row))
-  spec other_samples = others.map(row => Sample.of(row))
-  prove identical(samples, other_samples)
-  spec counts = withholding.shown_rows(samples, Sample.of(total), :counts, least)
-  spec other_counts = withholding.shown_rows(other_samples, Sample.of(other_total), :counts, least)
-  prove identical(counts, other_counts)
-  prove identical(
-    withholding.shown_rows(samples, Sample.of(total), :cost, least),
-    withholding.shown_rows(other_samples, Sample.of(other_total), :cost, least),
-  )
-  prove identical(
-    withholding.shown_tenth_costs(samples, Sample.of(total), counts, least),
-    withholding.shown_tenth_costs(other_samples, Sample.of(other_total), other_counts, least),
-  )
-  spec other_shown = published_rows(breakdown, others, other_total, least)
-  prove every at in 0..shown.size { other_shown[at] == shown[at] }
+  spec choice = choose_tenths(one, least)
+  spec other_choice = choose_tenths(another, least)
+  spec shown = published_rows(:tenth, one.by_tenth, choice)
+  claim if all_look_alike(one.by_tenth, another.by_tenth, shown) {
+    published_rows(:tenth, another.by_tenth, other_choice) == shown
+  }
+
+  if all_look_alike(one.by_tenth, another.by_tenth, shown) {
+    samples_agree(one.by_tenth, another.by_tenth, shown)
+    prove identical(choice.counts, other_choice.counts)
+    prove identical(choice, other_choice)
+    rows_agree(:tenth, one.by_tenth, another.by_tenth, choice)
+  }
+}
+
+proof fn islands_agree(one: Tables, another: Tables, least: MinSample) {
+  require Sample.of(one.total) == Sample.of(another.total)
+
+  spec regions = choose_rows(one.by_region, one.total, least)
+  spec choice = choose_islands(one, regions, least)
+  spec other_choice = choose_islands(another, regions, least)
+  spec shown = published_rows(:island, one.by_island, choice)
+  claim if all_look_alike(one.by_island, another.by_island, shown) {
+    published_rows(:island, another.by_island, other_choice) == shown
+  }
+
+  if all_look_alike(one.by_island, another.by_island, shown) {
+    samples_agree(one.by_island, another.by_island, shown)
+    prove identical(choice, other_choice)
+    rows_agree(:island, one.by_island, another.by_island, choice)
+  }
+}
+
+proof fn samples_agree(groups: [Tally], others: [Tally], rows: [PublishedRow]) {
+  require all_look_alike(groups, others, rows)
+  claim identical(groups.map(group => Sample.of(group)), others.map(group => Sample.of(group)))
+}
+
+proof fn rows_agree(breakdown: Breakdown, groups: [Tally], others: [Tally], choice: Choice) {
+  require groups.size == choice.costs.size == choice.counts.size == breakdown.row_count()
+
+  spec shown = published_rows(breakdown, groups, choice)
+
+  require all_look_alike(groups, others, shown)
+
+  spec other = published_rows(breakdown, others, choice)
+  claim other == shown
+
+  prove every at in 0..shown.size { other[at] == shown[at] }
+}
+
+proof fn rows_keep_the_rules(
+  breakdown: Breakdown,
+  groups: [Tally],
+  total: Tally,
+  least: MinSample,
+) {
+  require groups.size == breakdown.row_count(), tallies.adds_up(groups, total)
+  require choose_rows(groups, total, least) returns _
+
+  spec choice = choose_rows(groups, total, least)
+  spec rows = published_rows(breakdown, groups, choice)
+  claim are_safe(rows, groups, least)
+  claim every figure: Figure { shows_enough(rows, groups, total, figure, least) }
+  claim every figure: Figure {
+    if is_well_based(total, figure, least) { hide_each_other(rows, groups, figure, least) }
+  }
+
+  subtracting_leaves_the_withheld(rows, groups, total, choice.costs, :cost)
+  subtracting_leaves_the_withheld(rows, groups, total, choice.counts, :counts)
+  little_more_is_withheld(rows, groups, total, choice.costs, :cost, least)
+  little_more_is_withheld(rows, groups, total, choice.counts, :counts, least)
+}
+
+proof fn tenths_keep_the_rules(tables: Tables, least: MinSample) {
+  require choose_tenths(tables, least) returns _
+
+  spec tenths = tables.by_tenth
+  spec total = tables.total
+  spec choice = choose_tenths(tables, least)
+  spec rows = published_rows(:tenth, tenths, choice)
+  claim are_safe(rows, tenths, least)
+  claim shows_enough(rows, tenths, total, :counts, least)
+  claim tenths_show_enough_costs(rows, tenths, total, least)
+  claim every figure: Figure {
+    if is_well_based(total, figure, least) { hide_each_other(rows, tenths, figure, least) }
+  }
+
+  claim every row in rows {
+    if cost_goes_with_counts(rows, tenths, row) { row.cost is none }
+  }
+
+  claim if is_well_based(total, :counts, least) { hide_each_other_as_tenths(rows, tenths, least) }
+
+  subtracting_leaves_the_withheld(rows, tenths, total, choice.costs, :cost)
+  subtracting_leaves_the_withheld(rows, tenths, total, choice.counts, :counts)
+  spec samples = tenths.map(tenth => Sample.of(tenth))
+  spec usual_costs = withholding.shown_rows(samples, Sample.of(total), :cost, least)
+  prove every at, row in rows {
+    row.shows(:cost)
+      == (usual_costs[at] is not none and not cost_goes_with_counts(rows, tenths, row))
+  }
+
+  little_more_is_withheld(rows, tenths, total, usual_costs, :cost, least)
+  little_more_is_withheld(rows, tenths, total, choice.counts, :counts, least)
+  if is_well_based(total, :counts, least) { known_sizes_give_nothing_away(rows, tenths, least) }
+}
+
+proof fn islands_keep_the_rules(tables: Tables, least: MinSample) {
+  require choose_rows(tables.by_region, tables.total, least) returns _
+
+  spec choice = choose_rows(tables.by_region, tables.total, least)
+  spec regions = published_rows(:region, tables.by_region, choice)
+  spec rows = published_rows(:island, tables.by_island, choose_islands(tables, choice, least))
+  claim are_safe(rows, tables.by_island, least)
+  claim every figure: Figure { islands_show_enough(rows, regions, tables, figure, least) }
+  claim every figure: Figure {
+    if is_well_based(tables.total, figure, least) {
+      hide_each_other(rows, tables.by_island, figure, least)
+    }
+  }
+
+  rows_keep_the_rules(:region, tables.by_region, tables.total, least)
+  subtracting_from_islands(regions, tables, choice.costs, :cost, least)
+  subtracting_from_islands(regions, tables, choice.counts, :counts, least)
+
+  // A small island's households are in its withheld regions, so it needs no cover of its own.
+  islands_hide_each_other(rows, regions, tables, :cost, least)
+  islands_hide_each_other(rows, regions, tables, :counts, least)
+}
+
+// Whether just the rows that were chosen show this figure.
+spec fn show_as_chosen(
+  rows: [PublishedRow],
+  groups: [Tally],
+  shown: [Sample?],
+  figure: Figure,
+) -> Bool {
+  rows.size == groups.size == shown.size and every at, row in rows {
+    (shown[at] is not none) == row.shows(figure)
+      and if shown[at] is some(sample) { sample == Sample.of(groups[at]) }
+  }
 }
 
 proof fn subtracting_leaves_the_withheld(
@@ -117,11 +223,8 @@ proof fn subtracting_leaves_the_withheld(
   shown: [Sample?],
   figure: Figure,
 ) {
-  require rows.size == groups.size == shown.size, tallies.adds_up(groups, total)
-  require every at, row in rows {
-    (shown[at] is not none) == row.shows(figure)
-      and if shown[at] is some(sample) { sample == Sample.of(groups[at]) }
-  }
+  require tallies.adds_up(groups, total)
+  require show_as_chosen(rows, groups, shown, figure)
 
   spec whole = Sample.of(total)
   claim withholding.true_remainder(shown, whole, :winners)
@@ -134,7 +237,6 @@ proof fn subtracting_leaves_the_withheld(
 
 // `usual` is what `shown_rows` chose for this figure.
 proof fn little_more_is_withheld(
-  breakdown: Breakdown,
   rows: [PublishedRow],
   groups: [Tally],
   total: Tally,
@@ -145,17 +247,22 @@ proof fn little_more_is_withheld(
   spec samples = groups.map(group => Sample.of(group))
 
   require rows.size == groups.size == usual.size
-  require every at, row in rows {
-    row.shows(figure)
-        == (usual[at] is not none and not goes_with_counts(breakdown, rows, groups, figure, row))
-      and if usual[at] is not none { is_well_based(groups[at], figure, least) }
+  require every at, row in usual {
+    if row is not none { is_well_based(groups[at], figure, least) }
   }
 
   require usual.count(row => row is not none)
     >= samples.count(row => row.supports(figure, least))
-      - withholding.covers_allowed(samples, Sample.of(total), figure, least)
+      - covers_allowed(groups, total, figure, least)
 
-  claim shows_enough(breakdown, rows, groups, total, figure, least)
+  spec is_as_usual = every at, row in rows { row.shows(figure) == (usual[at] is not none) }
+  claim if is_as_usual { shows_enough(rows, groups, total, figure, least) }
+
+  spec is_as_for_tenths = figure == :cost and every at, row in rows {
+    row.shows(:cost) == (usual[at] is not none and not cost_goes_with_counts(rows, groups, row))
+  }
+
+  claim if is_as_for_tenths { tenths_show_enough_costs(rows, groups, total, least) }
 
   prove samples.count(row => row.supports(figure, least))
     == range_list(0, rows.size).count(at => is_well_based(groups[at], figure, least))
@@ -166,7 +273,7 @@ proof fn little_more_is_withheld(
 proof fn known_sizes_give_nothing_away(rows: [PublishedRow], tenths: [Tally], least: MinSample) {
   require rows.size == tenths.size and hide_each_other(rows, tenths, :counts, least)
   require every row in rows {
-    if goes_with_counts(:tenth, rows, tenths, :cost, row) { row.cost is none }
+    if cost_goes_with_counts(rows, tenths, row) { row.cost is none }
   }
 
   claim hide_each_other_as_tenths(rows, tenths, least)
@@ -194,11 +301,7 @@ proof fn subtracting_from_islands(
   figure: Figure,
   least: MinSample,
 ) {
-  require rows.size == shown.size == Region.all.size
-  require every at, row in rows {
-    (shown[at] is not none) == row.shows(figure)
-      and if shown[at] is some(sample) { sample == Sample.of(tables.by_region[at]) }
-  }
+  require show_as_chosen(rows, tables.by_region, shown, figure)
 
   claim every island: Island {
     withholding.is_any_exposed(
@@ -219,11 +322,7 @@ proof fn island_leaves_its_withheld(
   shown: [Sample?],
   figure: Figure,
 ) {
-  require rows.size == shown.size == Region.all.size
-  require every at, row in rows {
-    (shown[at] is not none) == row.shows(figure)
-      and if shown[at] is some(sample) { sample == Sample.of(tables.by_region[at]) }
-  }
+  require show_as_chosen(rows, tables.by_region, shown, figure)
 
   spec own = withholding.true_regions_on(island, shown)
   spec whole = Sample.of(tables.by_island[Int(island)])
@@ -249,11 +348,8 @@ proof fn shown_regions_are_subtracted(
   whole: Sample,
   figure: Figure,
 ) {
-  require rows.size == regions.size == shown.size == Region.all.size
-  require every at, row in rows {
-    (shown[at] is not none) == row.shows(figure)
-      and if shown[at] is some(sample) { sample == Sample.of(regions[at]) }
-  }
+  require regions.size == Region.all.size
+  require show_as_chosen(rows, regions, shown, figure)
 
   spec own = among.map(region => if region.island() == island { shown[Int(region)] } else { none })
   claim withholding.true_remainder(own, whole, :winners)
