@@ -1,6 +1,8 @@
 // That a publication hides what it withholds, and the lemmas for its other claims.
 part of published
 
+// ## Withheld figures make no difference
+
 // Whether two groups have as many sample households, and differ only in figures that `row`
 // withholds.
 spec fn look_alike(one: Tally, another: Tally, row: PublishedRow) -> Bool {
@@ -123,6 +125,8 @@ proof fn rows_agree(breakdown: Breakdown, groups: [Tally], others: [Tally], choi
   prove every at in 0..shown.size { other[at] == shown[at] }
 }
 
+// ## Every table
+
 proof fn rows_keep_the_rules(
   breakdown: Breakdown,
   groups: [Tally],
@@ -144,63 +148,6 @@ proof fn rows_keep_the_rules(
   subtracting_leaves_the_withheld(rows, groups, total, choice.counts, :counts)
   little_more_is_withheld(rows, groups, total, choice.costs, :cost, least)
   little_more_is_withheld(rows, groups, total, choice.counts, :counts, least)
-}
-
-proof fn tenths_keep_the_rules(tables: Tables, least: MinSample) {
-  require choose_tenths(tables, least) returns _
-
-  spec tenths = tables.by_tenth
-  spec total = tables.total
-  spec choice = choose_tenths(tables, least)
-  spec rows = published_rows(:tenth, tenths, choice)
-  claim are_safe(rows, tenths, least)
-  claim shows_enough(rows, tenths, total, :counts, least)
-  claim tenths_show_enough_costs(rows, tenths, total, least)
-  claim every figure: Figure {
-    if is_well_based(total, figure, least) { hide_each_other(rows, tenths, figure, least) }
-  }
-
-  claim every row in rows {
-    if cost_goes_with_counts(rows, tenths, row) { row.cost is none }
-  }
-
-  claim if is_well_based(total, :counts, least) { hide_each_other_as_tenths(rows, tenths, least) }
-
-  subtracting_leaves_the_withheld(rows, tenths, total, choice.costs, :cost)
-  subtracting_leaves_the_withheld(rows, tenths, total, choice.counts, :counts)
-  spec samples = tenths.map(tenth => Sample.of(tenth))
-  spec usual_costs = withholding.shown_rows(samples, Sample.of(total), :cost, least)
-  prove every at, row in rows {
-    row.shows(:cost)
-      == (usual_costs[at] is not none and not cost_goes_with_counts(rows, tenths, row))
-  }
-
-  little_more_is_withheld(rows, tenths, total, usual_costs, :cost, least)
-  little_more_is_withheld(rows, tenths, total, choice.counts, :counts, least)
-  if is_well_based(total, :counts, least) { known_sizes_give_nothing_away(rows, tenths, least) }
-}
-
-proof fn islands_keep_the_rules(tables: Tables, least: MinSample) {
-  require choose_rows(tables.by_region, tables.total, least) returns _
-
-  spec choice = choose_rows(tables.by_region, tables.total, least)
-  spec regions = published_rows(:region, tables.by_region, choice)
-  spec rows = published_rows(:island, tables.by_island, choose_islands(tables, choice, least))
-  claim are_safe(rows, tables.by_island, least)
-  claim every figure: Figure { islands_show_enough(rows, regions, tables, figure, least) }
-  claim every figure: Figure {
-    if is_well_based(tables.total, figure, least) {
-      hide_each_other(rows, tables.by_island, figure, least)
-    }
-  }
-
-  rows_keep_the_rules(:region, tables.by_region, tables.total, least)
-  subtracting_from_islands(regions, tables, choice.costs, :cost, least)
-  subtracting_from_islands(regions, tables, choice.counts, :counts, least)
-
-  // A small island's households are in its withheld regions, so it needs no cover of its own.
-  islands_hide_each_other(rows, regions, tables, :cost, least)
-  islands_hide_each_other(rows, regions, tables, :counts, least)
 }
 
 // Whether just the rows that were chosen show this figure.
@@ -270,6 +217,42 @@ proof fn little_more_is_withheld(
     == range_list(0, rows.size).count(at => usual[at] is not none)
 }
 
+// ## Tenths
+
+proof fn tenths_keep_the_rules(tables: Tables, least: MinSample) {
+  require choose_tenths(tables, least) returns _
+
+  spec tenths = tables.by_tenth
+  spec total = tables.total
+  spec choice = choose_tenths(tables, least)
+  spec rows = published_rows(:tenth, tenths, choice)
+  claim are_safe(rows, tenths, least)
+  claim shows_enough(rows, tenths, total, :counts, least)
+  claim tenths_show_enough_costs(rows, tenths, total, least)
+  claim every figure: Figure {
+    if is_well_based(total, figure, least) { hide_each_other(rows, tenths, figure, least) }
+  }
+
+  claim every row in rows {
+    if cost_goes_with_counts(rows, tenths, row) { row.cost is none }
+  }
+
+  claim if is_well_based(total, :counts, least) { hide_each_other_as_tenths(rows, tenths, least) }
+
+  subtracting_leaves_the_withheld(rows, tenths, total, choice.costs, :cost)
+  subtracting_leaves_the_withheld(rows, tenths, total, choice.counts, :counts)
+  spec samples = tenths.map(tenth => Sample.of(tenth))
+  spec usual_costs = withholding.shown_rows(samples, Sample.of(total), :cost, least)
+  prove every at, row in rows {
+    row.shows(:cost)
+      == (usual_costs[at] is not none and not cost_goes_with_counts(rows, tenths, row))
+  }
+
+  little_more_is_withheld(rows, tenths, total, usual_costs, :cost, least)
+  little_more_is_withheld(rows, tenths, total, choice.counts, :counts, least)
+  if is_well_based(total, :counts, least) { known_sizes_give_nothing_away(rows, tenths, least) }
+}
+
 proof fn known_sizes_give_nothing_away(rows: [PublishedRow], tenths: [Tally], least: MinSample) {
   require rows.size == tenths.size and hide_each_other(rows, tenths, :counts, least)
   require every row in rows {
@@ -293,6 +276,60 @@ proof fn known_sizes_give_nothing_away(rows: [PublishedRow], tenths: [Tally], le
   }
 }
 
+// ## Islands
+
+proof fn islands_keep_the_rules(tables: Tables, least: MinSample) {
+  require choose_rows(tables.by_region, tables.total, least) returns _
+
+  spec choice = choose_rows(tables.by_region, tables.total, least)
+  spec regions = published_rows(:region, tables.by_region, choice)
+  spec rows = published_rows(:island, tables.by_island, choose_islands(tables, choice, least))
+  claim are_safe(rows, tables.by_island, least)
+  claim every figure: Figure { islands_show_enough(rows, regions, tables, figure, least) }
+  claim every figure: Figure {
+    if is_well_based(tables.total, figure, least) {
+      hide_each_other(rows, tables.by_island, figure, least)
+    }
+  }
+
+  rows_keep_the_rules(:region, tables.by_region, tables.total, least)
+  subtracting_from_islands(regions, tables, choice.costs, :cost, least)
+  subtracting_from_islands(regions, tables, choice.counts, :counts, least)
+
+  // A small island's households are in its withheld regions, so it needs no cover of its own.
+  islands_hide_each_other(rows, regions, tables, :cost, least)
+  islands_hide_each_other(rows, regions, tables, :counts, least)
+}
+
+spec fn sum_on(among: [Region], island: Island, regions: [Tally], measure: Measure) -> Int {
+  if regions.size != Region.all.size { return 0 }
+  among.sum(region => if region.island() == island {
+    regions[Int(region)].amount(measure)
+  } else {
+    0
+  })
+}
+
+// What the shown regions among these add to an island's measure.
+spec fn shown_on(
+  among: [Region],
+  island: Island,
+  rows: [PublishedRow],
+  regions: [Tally],
+  figure: Figure,
+  measure: Measure,
+) -> Int {
+  if rows.size != Region.all.size or regions.size != Region.all.size { return 0 }
+  sum_on(among, island, regions, measure) - among.sum(region => {
+    at = Int(region)
+    if region.island() != island or rows[at].shows(figure) {
+      0
+    } else {
+      regions[at].amount(measure)
+    }
+  })
+}
+
 // An island less its shown regions is its withheld regions.
 proof fn subtracting_from_islands(
   rows: [PublishedRow],
@@ -309,7 +346,7 @@ proof fn subtracting_from_islands(
       Sample.of(tables.by_island[Int(island)]),
       figure,
       least,
-    ) == leaves_a_few(island, rows, tables.by_region, figure, least)
+    ) != hide_each_other_on(island, rows, tables.by_region, figure, least)
   } by {
     island_leaves_its_withheld(island, rows, tables, shown, figure)
   }
@@ -360,6 +397,23 @@ proof fn shown_regions_are_subtracted(
     == whole.unchanged - shown_on(among, island, rows, regions, figure, :sample_unchanged)
 }
 
+proof fn islands_hide_each_other(
+  rows: [PublishedRow],
+  regions: [PublishedRow],
+  tables: Tables,
+  figure: Figure,
+  least: MinSample,
+) {
+  require are_safe(regions, tables.by_region, least)
+  require islands_show_enough(rows, regions, tables, figure, least)
+  claim if is_well_based(tables.total, figure, least) {
+    hide_each_other(rows, tables.by_island, figure, least)
+  }
+
+  a_few_on_an_island_are_left(:north_island, regions, tables, figure, least)
+  a_few_on_an_island_are_left(:south_island, regions, tables, figure, least)
+}
+
 // A shown region has none or enough of each kind, so an island's few are in its withheld regions.
 proof fn a_few_on_an_island_are_left(
   island: Island,
@@ -372,42 +426,13 @@ proof fn a_few_on_an_island_are_left(
 
   spec all = Sample.of(tables.by_island[Int(island)])
   claim if withholding.singles_out(all.winners, all.losers, all.unchanged, figure, least) {
-    leaves_a_few(island, regions, tables.by_region, figure, least)
+    not hide_each_other_on(island, regions, tables.by_region, figure, least)
   }
 
   shown_regions_single_out_nobody(Region.all, island, regions, tables.by_region, figure, least)
   prove all.winners == sum_on(Region.all, island, tables.by_region, :sample_winners)
   prove all.losers == sum_on(Region.all, island, tables.by_region, :sample_losers)
   prove all.unchanged == sum_on(Region.all, island, tables.by_region, :sample_unchanged)
-}
-
-spec fn sum_on(among: [Region], island: Island, regions: [Tally], measure: Measure) -> Int {
-  if regions.size != Region.all.size { return 0 }
-  among.sum(region => if region.island() == island {
-    regions[Int(region)].amount(measure)
-  } else {
-    0
-  })
-}
-
-// What the shown regions among these add to an island's measure.
-spec fn shown_on(
-  among: [Region],
-  island: Island,
-  rows: [PublishedRow],
-  regions: [Tally],
-  figure: Figure,
-  measure: Measure,
-) -> Int {
-  if rows.size != Region.all.size or regions.size != Region.all.size { return 0 }
-  sum_on(among, island, regions, measure) - among.sum(region => {
-    at = Int(region)
-    if region.island() != island or rows[at].shows(figure) {
-      0
-    } else {
-      regions[at].amount(measure)
-    }
-  })
 }
 
 proof fn shown_regions_single_out_nobody(
@@ -429,21 +454,4 @@ proof fn shown_regions_single_out_nobody(
   if among.size > 0 {
     shown_regions_single_out_nobody(among[..among.size - 1], island, rows, regions, figure, least)
   }
-}
-
-proof fn islands_hide_each_other(
-  rows: [PublishedRow],
-  regions: [PublishedRow],
-  tables: Tables,
-  figure: Figure,
-  least: MinSample,
-) {
-  require are_safe(regions, tables.by_region, least)
-  require islands_show_enough(rows, regions, tables, figure, least)
-  claim if is_well_based(tables.total, figure, least) {
-    hide_each_other(rows, tables.by_island, figure, least)
-  }
-
-  a_few_on_an_island_are_left(:north_island, regions, tables, figure, least)
-  a_few_on_an_island_are_left(:south_island, regions, tables, figure, least)
 }
