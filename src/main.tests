@@ -1,5 +1,4 @@
 // These tests run the real server beside an empty database, on a simulated network and clock.
-import error
 import json
 import keys { FakeKeys }
 import sql
@@ -20,6 +19,10 @@ with Keys, KeyChecks =
   FakeKeys.with_keys([("DATABASE_URL", "".bytes), ("ADMIN_TOKEN", admin_token.bytes)])
 
 fn with_server(scene: fn()) { test_db.run(main, database.Migrations.steps, scene) }
+
+fn with_minimum(min_sample: Int, scene: fn()) {
+  test_db.run(main, database.Migrations.steps, settings: ["MIN_SAMPLE={min_sample}"], scene)
+}
 
 fn with_token(name: Str, token: Str) -> TestClient {
   as_user(name).with_header("authorization", "Bearer {token}")
@@ -76,7 +79,7 @@ test "a token that an older build stored for the first admin ends at startup" {
   test_db.run(main, up_to_accounts, inserts: inserts, () => {
     expect with_token("spare", "the first admin's spare token").get("/accounts").status() == 401
     expect with_token("al", "another admin's token").get("/accounts").status() == 200
-    expect status_of(["update account set token_hash = 'x' where id = 1"]) == 400
+    expect run_sql(["update account set token_hash = 'x' where id = 1"]) == 400
   })
 }
 
@@ -337,13 +340,22 @@ fn post_comparison(analyst: TestClient, population: Int, baseline: Int, proposal
 
 const top_rate_30: Str = `[{"from":0,"rate":0.2},{"from":100000,"rate":0.3}]`
 
-// Compares a flat 20% with a proposal that pays for a child credit by a higher top rate.
-fn compare(analyst: TestClient, households: [Text]) -> Int {
-  population = add_population(analyst, households).int_at("id")
-  baseline = add_scheme(analyst, flat_20).int_at("id")
-  proposal = add_scheme(analyst, top_rate_30, child_credit).int_at("id")
-  post_comparison(analyst, population, baseline, proposal).int_at("id")
+// Loads the households, adds both schemes, and returns their comparison's id. The usual proposal
+// pays for a child credit by a higher top rate.
+fn compare(
+  analyst: TestClient,
+  households: [Text],
+  baseline: Rules = Rules { bands: flat_20 },
+  proposal: Rules = Rules { bands: top_rate_30, credits: child_credit },
+) -> Int {
+  population_id = add_population(analyst, households).int_at("id")
+  baseline_id = add_scheme(analyst, baseline.bands, baseline.credits).int_at("id")
+  proposal_id = add_scheme(analyst, proposal.bands, proposal.credits).int_at("id")
+  post_comparison(analyst, population_id, baseline_id, proposal_id).int_at("id")
 }
+
+// A scheme's two lists, as JSON.
+data Rules { bands: Text, credits: Text = "[]" }
 
 test "a comparison keeps what it was made from, until it's deleted" {
   with_server(() => {
@@ -468,12 +480,10 @@ test "drilling by outcome picks the households that the tables count, down to a 
   with_server(() => {
     ann = add_user("ann", :analyst)
     sample = [single("0", 0), single("1", 1), single("2", 2), single("3", 3), single("4", 4)]
-    population = add_population(ann, sample).int_at("id")
 
     // The first dollar is taxed a cent less, and each later one a cent more.
-    baseline = add_scheme(ann, flat_20).int_at("id")
-    proposal = add_scheme(ann, `[{"from":0,"rate":0.19},{"from":1,"rate":0.21}]`).int_at("id")
-    path = "/comparisons/{post_comparison(ann, population, baseline, proposal).int_at("id")}"
+    proposal = Rules { bands: `[{"from":0,"rate":0.19},{"from":1,"rate":0.21}]` }
+    path = "/comparisons/{compare(ann, sample, proposal: proposal)}"
 
     whole = ann.get("{path}/tables")
     for (outcome, counted_as, references) in [
@@ -526,10 +536,13 @@ test "a household that earns more ranks lower, if its credits shrink by more tha
     `{"name":"A credit","per":"household","amount":1000,"threshold":10000,"abatement_rate":0.6}`
   with_server(() => {
     ann = add_user("ann", :analyst)
-    _ = add_population(ann, [unweighted("a", 10_000), unweighted("b", 11_000)])
-    _ = add_scheme(ann, no_tax, "[{credit},{credit}]")
-    _ = add_scheme(ann, no_tax)
-    _ = post_comparison(ann, 1, 1, 2)
+    _ = compare(
+      ann,
+      [unweighted("a", 10_000), unweighted("b", 11_000)],
+      baseline: Rules { bands: no_tax, credits: "[{credit},{credit}]" },
+      proposal: Rules { bands: no_tax },
+    )
+
     listed = ann.get("/comparisons/1/households")
     expect column(listed, "items", "reference") == "b a"
     expect column(listed, "items", "baseline_income") == "11800.00 12000.00"
@@ -541,9 +554,8 @@ test "a household that earns more ranks lower, if its credits shrink by more tha
 test "paging through equal incomes gives each household once, in order of reference" {
   with_server(() => {
     ann = add_user("ann", :analyst)
-    _ = add_population(ann, ["a", "9", "B", "10"].map(reference => unweighted(reference, 30_000)))
-    _ = add_scheme(ann, no_tax)
-    _ = post_comparison(ann, 1, 1, 1)
+    households = ["a", "9", "B", "10"].map(reference => unweighted(reference, 30_000))
+    _ = compare(ann, households, Rules { bands: no_tax }, Rules { bands: no_tax })
     var after = ""
     for (reference, expected_tenth) in [("10", "2"), ("9", "4"), ("B", "7"), ("a", "9")] {
       page = ann.get("/comparisons/1/households?limit=1&after={after}")
@@ -558,10 +570,8 @@ test "an average change that's halfway between two cents goes to the even one" {
   (income, cost, average) = each((1, "0.0100", "0.00"), (3, "0.0300", "0.02"))
   with_server(() => {
     ann = add_user("ann", :analyst)
-    _ = add_population(ann, [unweighted("a", 0), unweighted("b", income)])
-    _ = add_scheme(ann, flat_20)
-    _ = add_scheme(ann, flat_19)
-    _ = post_comparison(ann, 1, 1, 2)
+    households = [unweighted("a", 0), unweighted("b", income)]
+    _ = compare(ann, households, proposal: Rules { bands: flat_19 })
     tables = ann.get("/comparisons/1/tables")
     expect tables.json_at("total.cost") == cost
     expect tables.json_at("total.average_change") == average
@@ -672,11 +682,13 @@ const family_credits: Text = `[{"name":"Family","per":"child","amount":6000,"fir
 
 // The proposal taxes a cent more of each dollar, and raises Family's threshold.
 fn compare_family_credits(analyst: TestClient) -> Int {
-  population = add_population(analyst, five_households).int_at("id")
-  baseline = add_scheme(analyst, flat_20, family_credits).int_at("id")
   raised = family_credits.replace(`"threshold":40000`, `"threshold":44000`)
-  proposal = add_scheme(analyst, `[{"from":0,"rate":0.21}]`, raised).int_at("id")
-  post_comparison(analyst, population, baseline, proposal).int_at("id")
+  compare(
+    analyst,
+    five_households,
+    baseline: Rules { bands: flat_20, credits: family_credits },
+    proposal: Rules { bands: `[{"from":0,"rate":0.21}]`, credits: raised },
+  )
 }
 
 // Each of the baseline's credits in a working, as full/abated/paid.
@@ -733,15 +745,13 @@ test "a scheme shows back just the fields that it was given" {
 }
 
 test "a null is the same as a field that's left out, and a family type may repeat" {
-  credit = `[{"name":"Grant","per":"household","amount":500,"threshold":0,"abatement_rate":0,`
+  credits = `[{"name":"Grant","per":"household","amount":500,"threshold":0,"abatement_rate":0,`
     + `"family_types":["single","single"],"first_amount":null,"min_age":null,"max_age":null,`
     + `"min_hours":null,"abates_after":null}]`
   with_server(() => {
     ann = add_user("ann", :analyst)
-    _ = add_population(ann, [unweighted("a", 0).replace(`"income":0`, `"income":0,"hours":null`)])
-    _ = add_scheme(ann, no_tax)
-    _ = add_scheme(ann, no_tax, credit)
-    _ = post_comparison(ann, 1, 1, 2)
+    idle = unweighted("a", 0).replace(`"income":0`, `"income":0,"hours":null`)
+    _ = compare(ann, [idle], Rules { bands: no_tax }, Rules { bands: no_tax, credits })
     expect ann.get("/populations/1/households").json_at("items.0.people")
       == `[{"age":40,"income":0.00}]`
     expect ann.get("/schemes/2").json_at("credits")
@@ -871,7 +881,7 @@ test "a comparison that was saved before credits had conditions can be costed" {
     `{"bands":` + flat_20 + `,"credits":` + child_credit + `}`,
   )
   with_server(() => {
-    expect status_of([
+    expect run_sql([
       "insert into scheme values (1, 'Now', {rules.0}::text::jsonb), (2, 'New', {rules.1}::text::jsonb)",
       "insert into population values (1, 'Old', 1, 10)",
       "insert into household values (1, 'a', 10, 'otago', 'sole_parent', {people}::text::jsonb)",
@@ -964,12 +974,10 @@ test "a publication outlasts a restart, and keeps the minimum that it was made u
 
 test "under a minimum of 15, a total of 15 households is shown, and one of 14 isn't" {
   (count, total) = each((14, all_withheld), (15, "150.0000 15.00 0.00 0.00"))
-  test_db.run(main, database.Migrations.steps, settings: ["MIN_SAMPLE=15"], () => {
+  with_minimum(15, () => {
     ann = add_user("ann", :analyst)
-    _ = add_population(ann, List.filled_by(count, at => unweighted("h{at}", 1_000)))
-    _ = add_scheme(ann, flat_20)
-    _ = add_scheme(ann, flat_19)
-    shown = as_published(ann, post_comparison(ann, 1, 1, 2).int_at("id"))
+    households = List.filled_by(count, at => unweighted("h{at}", 1_000))
+    shown = as_published(ann, compare(ann, households, proposal: Rules { bands: flat_19 }))
     expect figures(shown, "total") == total and shown.int_at("tables.min_sample") == 15
   })
 }
@@ -1027,10 +1035,8 @@ fn compare_rise(analyst: TestClient, from: Int, credits: Str = "[]") -> Int {
     household("h{at}", "100", "auckland", "single", [(40, 1_000 * (at + 1))])
   })
 
-  population = add_population(analyst, households).int_at("id")
-  baseline = add_scheme(analyst, flat_20).int_at("id")
-  proposal = add_scheme(analyst, top_rate_30.replace("100000", "{from}"), credits).int_at("id")
-  post_comparison(analyst, population, baseline, proposal).int_at("id")
+  bands = top_rate_30.replace("100000", "{from}")
+  compare(analyst, households, proposal: Rules { bands, credits })
 }
 
 // The cost, winners, losers and unchanged households in one row of a publication.
@@ -1042,17 +1048,13 @@ fn figures(shown: Reply, row: Str) -> Text {
 
 fn tenth(shown: Reply, number: Int) -> Text { figures(shown, "by_tenth.{number - 1}") }
 
-fn published_rise(from: Int, credits: Str = "[]") -> Reply {
-  (ann, vic) = (add_user("ann", :analyst), add_user("vic", :adviser))
-  vic.get("/publications/{publish(ann, compare_rise(ann, from, credits)).int_at("id")}")
-}
-
 const all_withheld: Str = "null null null null"
 const all_unchanged: Str = "0.0000 0.00 0.00 2000.00"
 
 test "a tenth's cost of 0 doesn't give away the top tenth's 3 unchanged households" {
   with_server(() => {
-    shown = published_rise(183_000)
+    ann = add_user("ann", :analyst)
+    shown = as_published(ann, compare_rise(ann, 183_000))
     for row in ["total", "by_family_type.0", "by_region.1"] {
       expect figures(shown, row) == "-1530000.0000 0.00 1700.00 18300.00"
     }
@@ -1068,7 +1070,8 @@ test "a tenth's cost of 0 doesn't give away the top tenth's 3 unchanged househol
 
 test "a tenth whose counts are shown keeps its cost, while others lose theirs" {
   with_server(() => {
-    shown = published_rise(163_000)
+    ann = add_user("ann", :analyst)
+    shown = as_published(ann, compare_rise(ann, 163_000))
     expect tenth(shown, 1) == all_withheld and tenth(shown, 9) == all_withheld
     for number in 2..=8 { expect tenth(shown, number) == all_unchanged }
     expect tenth(shown, 10) == "-5500000.0000 0.00 2000.00 0.00"
@@ -1080,7 +1083,8 @@ test "tenths whose counts are withheld keep their costs, if incomes change in ea
   credit: Str =
     `[{"name":"Low","per":"household","amount":1000,"threshold":10000,"abatement_rate":1}]`
   with_server(() => {
-    shown = published_rise(183_000, credit)
+    ann = add_user("ann", :analyst)
+    shown = as_published(ann, compare_rise(ann, 183_000, credit))
     expect tenth(shown, 1) == "1000000.0000 null null null"
     expect tenth(shown, 10) == "-1530000.0000 null null null"
     expect figures(shown, "total") == "-530000.0000 1000.00 1700.00 17300.00"
@@ -1089,7 +1093,8 @@ test "tenths whose counts are withheld keep their costs, if incomes change in ea
 
 test "a rise that takes in exactly the top tenth withholds nothing of any tenth" {
   with_server(() => {
-    shown = published_rise(180_000)
+    ann = add_user("ann", :analyst)
+    shown = as_published(ann, compare_rise(ann, 180_000))
     for number in 1..=9 { expect tenth(shown, number) == all_unchanged }
     expect tenth(shown, 10) == "-2100000.0000 0.00 2000.00 0.00"
   })
@@ -1106,10 +1111,8 @@ fn compare_groups(analyst: TestClient, groups: [(Region, Size, Str, Int)]) -> In
     })
   })
 
-  population = add_population(analyst, households).int_at("id")
-  baseline = add_scheme(analyst, flat_20).int_at("id")
-  proposal = add_scheme(analyst, `[{"from":0,"rate":0.1},{"from":20000,"rate":0.3}]`).int_at("id")
-  post_comparison(analyst, population, baseline, proposal).int_at("id")
+  proposal = Rules { bands: `[{"from":0,"rate":0.1},{"from":20000,"rate":0.3}]` }
+  compare(analyst, households, proposal: proposal)
 }
 
 const both_islands: List<(Region, Size, Str, Int)> = [
@@ -1169,6 +1172,7 @@ test "the four filters apply to the island subtotals, and an island isn't a filt
   })
 }
 
+// Publishes a comparison, and returns what an adviser then sees.
 fn as_published(analyst: TestClient, comparison: Int) -> Reply {
   add_user("vic", :adviser).get("/publications/{publish(analyst, comparison).int_at("id")}")
 }
@@ -1237,7 +1241,7 @@ test "a publication that was saved without subtotals gets them only by being pub
     ann = add_user("ann", :analyst)
     tables = as_published(ann, compare_groups(ann, both_islands)).json_at("tables")
     older = compare_groups(ann, both_islands)
-    expect status_of([
+    expect run_sql([
       """
         insert into publication (comparison_id, title, tables)
         select {older}, title, tables - 'island_subtotals' from publication
@@ -1417,9 +1421,7 @@ test "a bad query is refused even under an idempotency key that's been used" {
 // ## What advisers can't work out
 
 // A low minimum keeps the populations small, since these tests try every word that's in them.
-fn with_minimum_of_two(scene: fn()) {
-  test_db.run(main, database.Migrations.steps, settings: ["MIN_SAMPLE=2"], scene)
-}
+fn with_minimum_of_two(scene: fn()) { with_minimum(2, scene) }
 
 // This region's one household is withheld, and Nelson's two cover it. The totals are the same
 // whatever is shifted from one to the other.
@@ -1484,14 +1486,14 @@ fn Addition.send(self, client: TestClient, at: Int) -> Reply {
 
 fn check_batch(batch: [Addition], analyzed: Analyzed, has_keys: Bool) {
   with_server(() => {
-    if analyzed is :when_empty { expect status_of(["analyze"]) == 200 }
+    if analyzed is :when_empty { expect run_sql(["analyze"]) == 200 }
     al = add_user("al", :admin)
     _ = compare(al, four_households())
     for _ in 0..(batch.find_last_where(kind => kind is :publications) else 0) {
       _ = post_comparison(al, 1, 1, 2)
     }
 
-    if analyzed is :when_small { expect status_of(["analyze"]) == 200 }
+    if analyzed is :when_small { expect run_sql(["analyze"]) == 200 }
     replies = tasks.map_index(batch.size, at => {
       batch[at].send(if has_keys { al.with_header("idempotency-key", "{at}") } else { al }, at)
     })
@@ -1517,7 +1519,11 @@ test "twenty writes of one kind each succeed at the first try, whatever Postgres
 
 type Batch = List<Addition> where 2 <= it.size <= 20
 
-test "so does any mix of writes" (batch: Batch, analyzed: Analyzed, has_keys: Bool) {
+test "any mix of writes succeeds at the first try" (
+  batch: Batch,
+  analyzed: Analyzed,
+  has_keys: Bool,
+) {
   set_time_limit(5m)
   check_batch(batch, analyzed, has_keys)
 }
@@ -1563,7 +1569,7 @@ test "a comparison and a delete of what it uses are answered as if one came firs
   })
 }
 
-test "so are a publication and a delete of its comparison" {
+test "a publication and a delete of its comparison are answered as if one came first" {
   set_time_limit(5m)
   lead = each(-2..8)
   with_server(() => {
@@ -1574,7 +1580,7 @@ test "so are a publication and a delete of its comparison" {
   })
 }
 
-test "so are two admins who end each other's tokens" {
+test "two admins who end each other's tokens are answered as if one came first" {
   set_time_limit(5m)
   ((method, done), lead) = (each(("POST", 201), ("DELETE", 204)), each(0..6))
   with_server(() => {
@@ -1642,30 +1648,18 @@ test "the database refuses to change anything that an analyst has added" {
   with_server(() => {
     ann = add_user("ann", :analyst)
     _ = publish(ann, compare(ann, four_households()))
-    with db.Pool = db.new_pool(), db.Db = test_db.of_scene() {
-      expect db.execute("update scheme set name = 'other'") fails error.Error { status: 500, .. }
-      expect db.execute("update population set name = 'other'") fails error.Error {
-        status: 500,
-        ..,
-      }
-
-      expect db.execute("update comparison set proposal_id = 1") fails error.Error {
-        status: 500,
-        ..,
-      }
-
-      expect db.execute("update household set weight = 1") fails error.Error { status: 500, .. }
-      expect db.execute("update outcome set tenth = 1") fails error.Error { status: 500, .. }
-      expect db.execute("update publication set title = 'other'") fails error.Error {
-        status: 500,
-        ..,
-      }
-    }
+    expect run_sql(["update scheme set name = 'other'"]) == 500
+    expect run_sql(["update population set name = 'other'"]) == 500
+    expect run_sql(["update comparison set proposal_id = 1"]) == 500
+    expect run_sql(["update household set weight = 1"]) == 500
+    expect run_sql(["update outcome set tenth = 1"]) == 500
+    expect run_sql(["update publication set title = 'other'"]) == 500
   })
 }
 
-// Sends these straight to the database, as one transaction. Returns 200 if it commits.
-fn status_of(statements: [sql.Statement]) -> Int {
+// Sends these straight to the database, as one transaction. Returns 200 if it commits, or else the
+// status that a route would fail with.
+fn run_sql(statements: [sql.Statement]) -> Int {
   with db.Pool = db.new_pool(), db.Db = test_db.of_scene() {
     db.transaction(tx => for statement in statements { _ = tx.execute(statement) }) catch e {
       return e.status
@@ -1677,7 +1671,7 @@ fn status_of(statements: [sql.Statement]) -> Int {
 
 // Saves a copy of the first population's households, under these totals.
 fn copy_population(sample: Int, weight: Int) -> Int {
-  status_of([
+  run_sql([
     "insert into population values (9, 'Copy', {sample}, {weight}::bigint)",
     """
       insert into household select 9, reference, weight, region, family_type, members
@@ -1690,16 +1684,16 @@ test "the database keeps a population's totals equal to its households" {
   with_server(() => {
     _ = add_population(add_user("ann", :analyst), four_households())
     expect copy_population(5, 1000) == 500 and copy_population(4, 1001) == 500
-    expect status_of(["insert into population values (9, 'Empty', 0, 0)"]) == 500
-    expect status_of(["delete from household where reference = 'rich'"]) == 500
-    expect status_of(["insert into household values (1, 'late', 1, 'otago', 'other', '[]')"]) == 500
+    expect run_sql(["insert into population values (9, 'Empty', 0, 0)"]) == 500
+    expect run_sql(["delete from household where reference = 'rich'"]) == 500
+    expect run_sql(["insert into household values (1, 'late', 1, 'otago', 'other', '[]')"]) == 500
     expect copy_population(4, 1000) == 200
   })
 }
 
 // Saves a copy of the first comparison, with this outcome in place of the rich household's.
 fn copy_comparison(reference: Str, weight: Str, region: Str, family_type: Str) -> Int {
-  status_of([
+  run_sql([
     "insert into comparison values (9, 1, 1, 2)",
     """
       insert into outcome select 9, reference, weight, region, family_type, tenth, 0, 0, 0
@@ -1728,9 +1722,9 @@ test "the database keeps one outcome for each of a comparison's households" {
 
     spare: sql.Statement =
       "insert into outcome values (1, 'spare', 1, 'otago', 'other', 1, 0, 0, 0)"
-    expect status_of([spare]) == 500
-    expect status_of(["insert into comparison values (9, 1, 1, 2)"]) == 500
-    expect status_of(["delete from outcome where reference = 'rich'"]) == 500
+    expect run_sql([spare]) == 500
+    expect run_sql(["insert into comparison values (9, 1, 1, 2)"]) == 500
+    expect run_sql(["delete from outcome where reference = 'rich'"]) == 500
     expect copy_comparison("rich", "100.25", "auckland", "single") == 200
   })
 }
