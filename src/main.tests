@@ -1,40 +1,24 @@
 // These tests run the real server beside an empty database, on a simulated network and clock.
 import json
-import keys { FakeKeys }
+import keys
 import sql
 import tasks
 import server/access_test { Customer }
 import server/db { Schema }
-import server/scenarios { Reply, TestClient, anonymous, as_user, kill, set_peer, start, wait }
+import server/scenarios { Reply, TestClient, anonymous, kill, set_peer, start, wait }
 import server/test_db
 import server/two_worlds
 import ./model/household { FamilyType, Region }
+import ./scenes/helpers {
+  Rules, add_population, add_scheme, add_user, admin, as_token_ends, both_islands, child_credit,
+  column, compare, compare_family_credits, compare_groups, compare_one_in_each_region, compare_rise,
+  family_credits, five_households, flat_19, flat_20, four_households, household_json,
+  is_refused_for, no_tax, post_comparison, publish, run_sql, single, top_rate_30, unweighted,
+  with_minimum, with_server, with_token,
+}
 
 with scenarios
-
-const admin_token: Str = "the admin's token for tests"
-
-// The test database accepts any client, so its password is empty.
-with Keys, KeyChecks =
-  FakeKeys.with_keys([("DATABASE_URL", "".bytes), ("ADMIN_TOKEN", admin_token.bytes)])
-
-fn with_server(scene: fn()) { test_db.run(main, database.Migrations.steps, scene) }
-
-fn with_minimum(min_sample: Int, scene: fn()) {
-  test_db.run(main, database.Migrations.steps, settings: ["MIN_SAMPLE={min_sample}"], scene)
-}
-
-fn with_token(name: Str, token: Str) -> TestClient {
-  as_user(name).with_header("authorization", "Bearer {token}")
-}
-
-fn admin() -> TestClient { with_token("admin", admin_token) }
-
-fn add_user(name: Str, role: Role) -> TestClient {
-  body = json.object().text("name", name).text("role", role.name).finish()
-  id = admin().post("/accounts", body).int_at("id")
-  with_token(name, admin().post("/accounts/{id}/token", "").text_at("token"))
-}
+with Keys, keys.KeyChecks = helpers.test_keys()
 
 // ## Accounts
 
@@ -111,21 +95,6 @@ test "whichever account it's for, a reply that says a token has ended is true" {
   })
 }
 
-// Sends a request whose body is still on its way when an admin ends account 2's token, by this
-// method.
-fn as_token_ends(ending: Str, user: TestClient, method: Str, path: Str, body: Str) -> Reply {
-  (ended, late) = tasks.all(
-    () => {
-      wait(100ms)
-      admin().call(ending, "/accounts/2/token", "")
-    },
-    () => user.with_slow_body(1s).call(method, path, body),
-  )
-
-  expect ended.status() == if ending == "POST" { 201 } else { 204 }
-  late
-}
-
 test "an admin who's revoked can't get a new token from a request that they had begun" {
   with_server(() => {
     al = add_user("al", :admin)
@@ -162,17 +131,6 @@ test "when two admins revoke each other at once, just one of them does" {
 }
 
 // ## Schemes
-
-fn add_scheme(analyst: TestClient, bands: Str, credits: Str = "[]") -> Reply {
-  analyst.post("/schemes", `{"name":"A scheme","bands":` + bands + `,"credits":` + credits + `}`)
-}
-
-const flat_20: Str = `[{"from":0,"rate":0.2}]`
-const flat_19: Str = `[{"from":0,"rate":0.19}]`
-const no_tax: Str = `[{"from":0,"rate":0}]`
-
-const child_credit: Str =
-  `[{"name":"Child","per":"child","amount":5000,"threshold":40000,"abatement_rate":0.25}]`
 
 test "a scheme reads back as it was defined, until it's deleted" {
   with_server(() => {
@@ -223,41 +181,6 @@ test "a scheme may have 50 bands, and no more" {
 
 // ## Populations
 
-fn add_population(analyst: TestClient, households: [Text]) -> Reply {
-  analyst.post("/populations", `{"name":"A sample","households":[` + households.join(",") + `]}`)
-}
-
-// `people` has each one's age and income.
-fn household(reference: Str, weight: Str, region: Str, family: Str, people: [(Int, Int)]) -> Text {
-  members = people.map(((age, income)) => "\{\"age\":{age},\"income\":{income}}").join(",")
-  """
-    \{"reference":"{reference}","weight":{weight},"region":"{region}",
-    "family_type":"{family}","people":[{members}]}
-    """
-}
-
-fn single(reference: Str, income: Int, region: Str = "otago") -> Text {
-  household(reference, "100", region, "single", [(30, income)])
-}
-
-// A single person who stands for just one household.
-fn unweighted(reference: Str, income: Int) -> Text {
-  household(reference, "1", "otago", "single", [(40, income)])
-}
-
-fn four_households() -> List<Text> {
-  [
-    household("rich", "100.25", "auckland", "single", [(50, 150_000)]),
-    household("family", "300.5", "auckland", "couple_with_children", [
-      (40, 50_000),
-      (38, 0),
-      (4, 0),
-    ]),
-    household("parent", "200", "otago", "sole_parent", [(30, 20_000), (15, 0), (2, 0)]),
-    household("pair", "399.25", "otago", "couple", [(60, 40_000), (60, 40_000)]),
-  ]
-}
-
 test "a population reads back as it was loaded, until it's deleted" {
   with_server(() => {
     ann = add_user("ann", :analyst)
@@ -285,10 +208,10 @@ test "one bad household refuses the whole population, and is pointed out" {
       (single("a", 5), "reference"),
       (single("b", 5, "narnia"), "region"),
       (single("b", 1_000_000_001), "people[0].income"),
-      (household("b", "0", "otago", "single", [(30, 5)]), "weight"),
-      (household("b", "1.005", "otago", "single", [(30, 5)]), "weight"),
-      (household("b", "1", "otago", "couple", [(30, 5)]), "family_type"),
-      (household("b", "1", "otago", "other", []), "people"),
+      (household_json("b", "0", "otago", "single", [(30, 5)]), "weight"),
+      (household_json("b", "1.005", "otago", "single", [(30, 5)]), "weight"),
+      (household_json("b", "1", "otago", "couple", [(30, 5)]), "family_type"),
+      (household_json("b", "1", "otago", "other", []), "people"),
     ] {
       reply = add_population(ann, [single("a", 5), bad])
       expect reply.status() == 400 and reply.contains("households[1].{field}")
@@ -302,7 +225,7 @@ test "one bad household refuses the whole population, and is pointed out" {
 test "a household of 21 people is refused" {
   with_server(() => {
     ann = add_user("ann", :analyst)
-    crowd = household("a", "1", "otago", "other", List.filled(21, (40, 0)))
+    crowd = household_json("a", "1", "otago", "other", List.filled(21, (40, 0)))
     expect is_refused_for(add_population(ann, [crowd]), "households[0].people")
     expect ann.get("/populations").int_at("items.size") == 0
   })
@@ -329,33 +252,6 @@ test "a load whose connection to the database goes silent can be repeated straig
 }
 
 // ## Comparisons
-
-fn post_comparison(analyst: TestClient, population: Int, baseline: Int, proposal: Int) -> Reply {
-  body = json.object()
-    .int("population_id", population)
-    .int("baseline_id", baseline)
-    .int("proposal_id", proposal)
-  analyst.post("/comparisons", body.finish())
-}
-
-const top_rate_30: Str = `[{"from":0,"rate":0.2},{"from":100000,"rate":0.3}]`
-
-// Loads the households, adds both schemes, and returns their comparison's id. The usual proposal
-// pays for a child credit by a higher top rate.
-fn compare(
-  analyst: TestClient,
-  households: [Text],
-  baseline: Rules = Rules { bands: flat_20 },
-  proposal: Rules = Rules { bands: top_rate_30, credits: child_credit },
-) -> Int {
-  population_id = add_population(analyst, households).int_at("id")
-  baseline_id = add_scheme(analyst, baseline.bands, baseline.credits).int_at("id")
-  proposal_id = add_scheme(analyst, proposal.bands, proposal.credits).int_at("id")
-  post_comparison(analyst, population_id, baseline_id, proposal_id).int_at("id")
-}
-
-// A scheme's two lists, as JSON.
-data Rules { bands: Text, credits: Text = "[]" }
 
 test "a comparison keeps what it was made from, until it's deleted" {
   with_server(() => {
@@ -390,7 +286,7 @@ test "a comparison that's too large to add up is refused" {
   with_server(() => {
     ann = add_user("ann", :analyst)
     _ = compare(ann, four_households())
-    tycoons = household("a", "10000000", "otago", "single", [(30, 1_000_000_000)])
+    tycoons = household_json("a", "10000000", "otago", "single", [(30, 1_000_000_000)])
     expect post_comparison(ann, add_population(ann, [tycoons]).int_at("id"), 1, 2).status() == 422
   })
 }
@@ -412,14 +308,6 @@ test "when one analyst compares a population as another deletes it, just one of 
 }
 
 // ## Results
-
-// One field of each item in a list, with spaces between them.
-fn column(reply: Reply, list: Str, field: Str) -> Text {
-  List
-    .filled_by(reply.int_at("{list}.size"), at => reply.json_at("{list}.{at}.{field}"))
-    .join(" ")
-    .replace(`"`, "")
-}
 
 // The sole parent gains $10,000, the family gains $2,500, and the rich one loses $5,000.
 test "the tables match figures worked by hand" {
@@ -506,7 +394,7 @@ test "a household's working shows each person's tax and each credit" {
   with_server(() => {
     ann = add_user("ann", :analyst)
     people = [(40, 110_000), (38, 10_000), (4, 0), (3, 0), (2, 0), (1, 0), (0, 0)]
-    id = compare(ann, [household("../a;b", "1", "otago", "couple_with_children", people)])
+    id = compare(ann, [household_json("../a;b", "1", "otago", "couple_with_children", people)])
     detail = ann.get("/comparisons/{id}/working?reference=..%2Fa%3Bb")
     expect column(detail, "baseline.people", "tax").starts_with("22000.00 2000.00 0.00")
     expect column(detail, "proposal.people", "tax").starts_with("23000.00 2000.00 0.00")
@@ -579,19 +467,6 @@ test "an average change that's halfway between two cents goes to the even one" {
 }
 
 // ## Conditions and chains
-
-const five_households: List<Text> = [
-  `{"reference":"a","weight":100,"region":"otago","family_type":"sole_parent","people":[`
-    + `{"age":30,"income":50000,"hours":20},{"age":2},{"age":3}]}`,
-  `{"reference":"b","weight":200,"region":"auckland","family_type":"couple_with_children","people":[`
-    + `{"age":40,"income":60000,"hours":12},{"age":38,"income":20000,"hours":8},{"age":17}]}`,
-  `{"reference":"c","weight":50.5,"region":"otago","family_type":"sole_parent","people":[`
-    + `{"age":45,"income":30000,"hours":19},{"age":16,"income":4000,"hours":10}]}`,
-  `{"reference":"d","weight":300,"region":"auckland","family_type":"couple","people":[`
-    + `{"age":64,"income":46000,"hours":30},{"age":65,"income":30000,"hours":40}]}`,
-  `{"reference":"e","weight":10,"region":"auckland","family_type":"other","people":[`
-    + `{"age":50,"income":70000.03,"hours":40},{"age":25,"income":10000,"hours":29},{"age":0}]}`,
-]
 
 test "hours are shown back only if they were given, and have to be whole hours of a week" {
   with_server(() => {
@@ -670,25 +545,6 @@ test "the first faulty credit is named, whatever is wrong with it and with a lat
     expect add_scheme(ann, flat_20, credits_with(List.filled(20, good))).status() == 201
     expect is_refused_for(add_scheme(ann, flat_20, credits_with(List.filled(21, good))), "credits")
   })
-}
-
-const family_credits: Text = `[{"name":"Family","per":"child","amount":6000,"first_amount":7500,`
-  + `"threshold":40000,"abatement_rate":0.25},`
-  + `{"name":"In-work","per":"household","amount":5000,"max_age":17,"min_hours":20,`
-  + `"family_types":["sole_parent","couple_with_children"],"abates_after":"Family"},`
-  + `{"name":"Infant","per":"child","amount":4000,"max_age":2,"abates_after":"In-work"},`
-  + `{"name":"Earner","per":"adult","amount":520,"min_age":25,"max_age":64,"min_hours":30,`
-  + `"threshold":44000,"abatement_rate":0.13}]`
-
-// The proposal taxes a cent more of each dollar, and raises Family's threshold.
-fn compare_family_credits(analyst: TestClient) -> Int {
-  raised = family_credits.replace(`"threshold":40000`, `"threshold":44000`)
-  compare(
-    analyst,
-    five_households,
-    baseline: Rules { bands: flat_20, credits: family_credits },
-    proposal: Rules { bands: `[{"from":0,"rate":0.21}]`, credits: raised },
-  )
 }
 
 // Each of the baseline's credits in a working, as full/abated/paid.
@@ -861,7 +717,7 @@ test "a costing that's over $100 trillion is refused, and its comparison stays u
     ann = add_user("ann", :analyst)
     _ = add_scheme(ann, flat_20)
     for weight in ["500000", "500000.01"] {
-      tycoons = household("a", weight, "otago", "single", [(30, 1_000_000_000)])
+      tycoons = household_json("a", weight, "otago", "single", [(30, 1_000_000_000)])
       _ = post_comparison(ann, add_population(ann, [tycoons]).int_at("id"), 1, 1)
     }
 
@@ -911,10 +767,6 @@ test "a costing is whole or missing while another analyst deletes its comparison
 }
 
 // ## Publications
-
-fn publish(analyst: TestClient, comparison: Int) -> Reply {
-  analyst.post("/comparisons/{comparison}/publication", `{"title":"A child credit"}`)
-}
 
 // Each of these loses $1,000 and stands for 100 households.
 fn losers_in(region: Str, count: Size) -> List<Text> {
@@ -1028,17 +880,6 @@ test "analysts are told which comparison was published, and advisers aren't" {
   })
 }
 
-// Compares a flat 20% with 30% on income over `from`. The households' incomes are $1,000, $2,000
-// and so on to $200,000, so each tenth has 20 of them.
-fn compare_rise(analyst: TestClient, from: Int, credits: Str = "[]") -> Int {
-  households = List.filled_by(200, at => {
-    household("h{at}", "100", "auckland", "single", [(40, 1_000 * (at + 1))])
-  })
-
-  bands = top_rate_30.replace("100000", "{from}")
-  compare(analyst, households, proposal: Rules { bands, credits })
-}
-
 // The cost, winners, losers and unchanged households in one row of a publication.
 fn figures(shown: Reply, row: Str) -> Text {
   ["cost", "winners", "losers", "unchanged"]
@@ -1101,34 +942,6 @@ test "a rise that takes in exactly the top tenth withholds nothing of any tenth"
 }
 
 // ## Island subtotals
-
-// Each group has its region, its number of households, and the weight and income of each. An income
-// of $30,000 gains $1,000, one of $40,000 is unchanged, and one of $60,000 loses $2,000.
-fn compare_groups(analyst: TestClient, groups: [(Region, Size, Str, Int)]) -> Int {
-  households = groups.flat_map(((region, count, weight, income)) => {
-    List.filled_by(count, at => {
-      household("{region.name} {income} {at}", weight, region.name, "single", [(40, income)])
-    })
-  })
-
-  proposal = Rules { bands: `[{"from":0,"rate":0.1},{"from":20000,"rate":0.3}]` }
-  compare(analyst, households, proposal: proposal)
-}
-
-const both_islands: List<(Region, Size, Str, Int)> = [
-  (:auckland, 20, "100", 30_000),
-  (:auckland, 10, "50", 60_000),
-  (:northland, 6, "10.5", 30_000),
-  (:wellington, 6, "20", 30_000),
-  (:canterbury, 10, "30", 40_000),
-  (:canterbury, 12, "25", 60_000),
-  (:nelson, 5, "10", 30_000),
-  (:marlborough, 5, "8", 30_000),
-]
-
-fn compare_one_in_each_region(analyst: TestClient) -> Int {
-  compare_groups(analyst, Region.all.map(region => (region, 1, "1", 30_000)))
-}
 
 test "the island subtotals match figures worked by hand" {
   with_server(() => {
@@ -1257,10 +1070,6 @@ test "a publication that was saved without subtotals gets them only by being pub
 }
 
 // ## Queries
-
-fn is_refused_for(reply: Reply, field: Str) -> Bool {
-  reply.status() == 400 and reply.text_at("field") == field
-}
 
 test "a filter that's mistyped, empty or on the wrong route is refused" {
   with_server(() => {
@@ -1655,18 +1464,6 @@ test "the database refuses to change anything that an analyst has added" {
     expect run_sql(["update outcome set tenth = 1"]) == 500
     expect run_sql(["update publication set title = 'other'"]) == 500
   })
-}
-
-// Sends these straight to the database, as one transaction. Returns 200 if it commits, or else the
-// status that a route would fail with.
-fn run_sql(statements: [sql.Statement]) -> Int {
-  with db.Pool = db.new_pool(), db.Db = test_db.of_scene() {
-    db.transaction(tx => for statement in statements { _ = tx.execute(statement) }) catch e {
-      return e.status
-    }
-  }
-
-  200
 }
 
 // Saves a copy of the first population's households, under these totals.
