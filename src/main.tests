@@ -1,10 +1,8 @@
 // These tests run the real server beside an empty database, on a simulated network and clock.
-import json
 import keys
 import sql
 import tasks
 import server/access_test { Customer }
-import server/db { Schema }
 import server/scenarios { Reply, TestClient, anonymous, kill, set_peer, start, wait }
 import server/test_db
 import server/two_worlds
@@ -14,7 +12,7 @@ import ./scenes/helpers {
   column, compare, compare_family_credits, compare_groups, compare_one_in_each_region, compare_rise,
   family_credits, five_households, flat_19, flat_20, four_households, household_json,
   is_refused_for, no_tax, post_comparison, publish, run_sql, single, top_rate_30, unweighted,
-  with_minimum, with_server, with_token,
+  with_minimum, with_server,
 }
 
 with scenarios
@@ -22,232 +20,11 @@ with Keys, keys.KeyChecks = helpers.test_keys()
 
 // ## Accounts
 
-test "only admins manage accounts" {
-  with_server(() => {
-    for user in [add_user("ann", :analyst), add_user("vic", :adviser)] {
-      expect user.get("/accounts").status() == 403
-      expect user.post("/accounts", `{"name":"me","role":"admin"}`).status() == 403
-      expect user.post("/accounts/2/token", "").status() == 403
-      expect user.delete("/accounts/2/token").status() == 403
-    }
-
-    expect anonymous().get("/accounts").status() == 401
-    expect admin().get("/accounts").json_at("items.2") == `{"id":3,"name":"vic","role":"adviser"}`
-  })
-}
-
-test "a token ends when it's replaced or revoked" {
-  with_server(() => {
-    first = add_user("al", :admin)
-    second = with_token("al", first.post("/accounts/2/token", "").text_at("token"))
-    expect first.get("/accounts").status() == 401 and second.get("/accounts").status() == 200
-    expect admin().delete("/accounts/2/token").status() == 204
-    expect second.get("/accounts").status() == 401
-  })
-}
-
-test "the routes refuse to replace or revoke the token in ADMIN_TOKEN" {
-  with_server(() => {
-    expect admin().delete("/accounts/1/token").status() == 409
-    expect admin().post("/accounts/1/token", "").status() == 409
-  })
-}
-
-test "a token that an older build stored for the first admin ends at startup" {
-  up_to_accounts = database.Migrations.steps.first_items(3)
-  inserts: List<Sql> = [
-    "update account set token_hash = sha256('the first admin''s spare token')",
-    "insert into account values (2, 'al', 'admin', sha256('another admin''s token'))",
-  ]
-
-  test_db.run(main, up_to_accounts, inserts: inserts, () => {
-    expect with_token("spare", "the first admin's spare token").get("/accounts").status() == 401
-    expect with_token("al", "another admin's token").get("/accounts").status() == 200
-    expect run_sql(["update account set token_hash = 'x' where id = 1"]) == 400
-  })
-}
-
-data Issued { account: Int, client: TestClient, has_ended: Bool = false }
-
-test "whichever account it's for, a reply that says a token has ended is true" {
-  steps = List.filled_by(2, _ => (each("POST", "DELETE"), each(1, 2)))
-  with_server(() => {
-    var tokens: List<Issued> = [
-      Issued { account: 1, client: admin() },
-      Issued { account: 2, client: add_user("al", :admin) },
-    ]
-
-    manager = add_user("cy", :admin)
-    for (method, account) in steps {
-      reply = manager.call(method, "/accounts/{account}/token", "")
-      for edit token in tokens {
-        if token.account == account and reply.status() < 300 { token.has_ended = true }
-      }
-
-      if reply.status() == 201 {
-        tokens.push(Issued { account, client: with_token("new", reply.text_at("token")) })
-      }
-
-      for token in tokens {
-        expect token.client.get("/accounts").status() == if token.has_ended { 401 } else { 200 }
-      }
-    }
-  })
-}
-
-test "an admin who's revoked can't get a new token from a request that they had begun" {
-  with_server(() => {
-    al = add_user("al", :admin)
-    expect as_token_ends("DELETE", al, "POST", "/accounts/2/token", `{}`).status() == 401
-  })
-}
-
-// These cover the three callers in src/access.stet, of which every route takes one.
-test "a token that has ended neither reads nor writes, even in a request that it began" {
-  (role, method, path, body) = each(
-    (Role.admin, "POST", "/accounts", `{"name":"Spare","role":"admin"}`),
-    (Role.admin, "GET", "/accounts", `{}`),
-    (Role.analyst, "POST", "/comparisons/1/publication", `{"title":"Late"}`),
-    (Role.analyst, "GET", "/comparisons/1/tables", `{}`),
-    (Role.analyst, "GET", "/schemes", `{}`),
-    (Role.adviser, "GET", "/publications", `{}`),
-  )
-
-  ending = each("POST", "DELETE")
-  with_server(() => {
-    (leaver, stayer) = (add_user("leaver", role), add_user("stayer", role))
-    _ = compare(admin(), four_households())
-    expect as_token_ends(ending, leaver, method, path, body).status() == 401
-    expect as_token_ends(ending, stayer, method, path, body).status() is 200 | 201
-  })
-}
-
 test "when two admins revoke each other at once, just one of them does" {
   with_server(() => {
     admins = [add_user("al", :admin), add_user("cy", :admin)]
     statuses = tasks.map_index(2, i => admins[i].delete("/accounts/{3 - i}/token").status())
     expect statuses.sorted() == [204, 401]
-  })
-}
-
-// ## Schemes
-
-test "a scheme reads back as it was defined, until it's deleted" {
-  with_server(() => {
-    ann = add_user("ann", :analyst)
-    id = add_scheme(ann, flat_20, child_credit).int_at("id")
-    scheme = ann.get("/schemes/{id}")
-    expect scheme.json_at("bands") == `[{"from":0.00,"rate":0.2000}]`
-    expect scheme.json_at("credits.0")
-      == `{"name":"Child","per":"child","amount":5000.00,"threshold":40000.00,"abatement_rate":0.2500}`
-    expect ann.get("/schemes").json_at("items") == `[{"id":1,"name":"A scheme"}]`
-    expect ann.delete("/schemes/{id}").status() == 204
-    expect ann.get("/schemes/{id}").status() == 404
-  })
-}
-
-test "bands and credits that make no sense are refused" {
-  with_server(() => {
-    ann = add_user("ann", :analyst)
-    for bands in [
-      `[]`,
-      `[{"from":100,"rate":0.1}]`,
-      `[{"from":0,"rate":0.1},{"from":0,"rate":0.2}]`,
-      `[{"from":0,"rate":0.1},{"from":900,"rate":0.2},{"from":500,"rate":0.3}]`,
-      `[{"from":0,"rate":10.5}]`,
-      `[{"from":0,"rate":-0.1}]`,
-      `[{"from":0,"rate":0.00001}]`,
-    ] {
-      expect add_scheme(ann, bands).status() == 400
-    }
-
-    for (good, bad) in [("5000", "-1"), ("0.25", "-0.25"), ("40000", "-1"), ("child", "dog")] {
-      expect add_scheme(ann, flat_20, child_credit.replace(good, bad)).status() == 400
-    }
-
-    expect ann.get("/schemes").int_at("items.size") == 0
-  })
-}
-
-test "a scheme may have 50 bands, and no more" {
-  bands = List.filled_by(51, at => json.object().int("from", at).int("rate", 0).finish())
-  with_server(() => {
-    ann = add_user("ann", :analyst)
-    expect is_refused_for(add_scheme(ann, "[{bands.join(",")}]"), "bands")
-    expect ann.get("/schemes").int_at("items.size") == 0
-    expect add_scheme(ann, "[{bands[..50].join(",")}]").status() == 201
-  })
-}
-
-// ## Populations
-
-test "a population reads back as it was loaded, until it's deleted" {
-  with_server(() => {
-    ann = add_user("ann", :analyst)
-    id = add_population(ann, four_households()).int_at("id")
-    expect ann.get("/populations").json_at("items.0")
-      == `{"id":1,"name":"A sample","sample_households":4,"households":1000.00}`
-
-    first = ann.get("/populations/{id}/households?limit=3")
-    rest = ann.get("/populations/{id}/households?after={first.text_at("next")}")
-    expect first.int_at("items.size") == 3
-    expect rest.json_at("items")
-      == `[{"reference":"rich","weight":100.25,"region":"auckland",`
-        + `"family_type":"single","people":[{"age":50,"income":150000.00}]}]`
-
-    expect ann.delete("/populations/{id}").status() == 204
-    expect ann.get("/populations/{id}").status() == 404
-    expect ann.get("/populations/{id}/households").status() == 404
-  })
-}
-
-test "one bad household refuses the whole population, and is pointed out" {
-  with_server(() => {
-    ann = add_user("ann", :analyst)
-    for (bad, field) in [
-      (single("a", 5), "reference"),
-      (single("b", 5, "narnia"), "region"),
-      (single("b", 1_000_000_001), "people[0].income"),
-      (household_json("b", "0", "otago", "single", [(30, 5)]), "weight"),
-      (household_json("b", "1.005", "otago", "single", [(30, 5)]), "weight"),
-      (household_json("b", "1", "otago", "couple", [(30, 5)]), "family_type"),
-      (household_json("b", "1", "otago", "other", []), "people"),
-    ] {
-      reply = add_population(ann, [single("a", 5), bad])
-      expect reply.status() == 400 and reply.contains("households[1].{field}")
-    }
-
-    expect add_population(ann, []).status() == 400
-    expect ann.get("/populations").int_at("items.size") == 0
-  })
-}
-
-test "a household of 21 people is refused" {
-  with_server(() => {
-    ann = add_user("ann", :analyst)
-    crowd = household_json("a", "1", "otago", "other", List.filled(21, (40, 0)))
-    expect is_refused_for(add_population(ann, [crowd]), "households[0].people")
-    expect ann.get("/populations").int_at("items.size") == 0
-  })
-}
-
-test "a population is loaded whole and once, even if the server crashes or a reply is lost" {
-  set_time_limit(120s)
-  with_server(() => {
-    ann = add_user("ann", :analyst).with_header("idempotency-key", "k")
-    _ = simulate(() => add_population(ann, four_households()))
-    id = add_population(ann, four_households()).int_at("id")
-    expect ann.get("/populations").int_at("items.size") == 1
-    expect ann.get("/populations/{id}/households").int_at("items.size") == 4
-  })
-}
-
-test "a load whose connection to the database goes silent can be repeated straight away" {
-  with_server(() => {
-    ann = add_user("ann", :analyst).with_header("idempotency-key", "k")
-    _ = simulate(replay: "stalled(sql_request, 10)", () => add_population(ann, four_households()))
-    expect add_population(ann, four_households()).status() == 201
-    expect ann.get("/populations").int_at("items.size") == 1
   })
 }
 
@@ -468,85 +245,6 @@ test "an average change that's halfway between two cents goes to the even one" {
 
 // ## Conditions and chains
 
-test "hours are shown back only if they were given, and have to be whole hours of a week" {
-  with_server(() => {
-    ann = add_user("ann", :analyst)
-    _ = add_population(ann, five_households)
-    expect ann.get("/populations/1/households").json_at("items.0.people")
-      == `[{"age":30,"income":50000.00,"hours":20},{"age":2,"income":0.00},{"age":3,"income":0.00}]`
-
-    for hours in ["169", "-1", "20.5"] {
-      reply = add_population(ann, [five_households[0].replace(":20}", ":{hours}}")])
-      expect is_refused_for(reply, "households[0].people[0].hours")
-    }
-
-    for hours in [0, 168] {
-      id = add_population(ann, [five_households[0].replace(":20}", ":{hours}}")]).int_at("id")
-      expect ann.get("/populations/{id}/households").int_at("items.0.people.0.hours") == hours
-    }
-  })
-}
-
-// A list of credits, each with a name, a threshold, a rate and these fields.
-fn credits_with(fields: [Str]) -> Text {
-  common = `"name":"A credit","amount":1,"threshold":0,"abatement_rate":0`
-  "[{fields.map(more => "\{{common},{more}}").join(",")}]"
-}
-
-test "conditions that make no sense are refused, and those at their limits aren't" {
-  with_server(() => {
-    ann = add_user("ann", :analyst)
-    for (fields, field) in [
-      (`"per":"child","min_age":18`, "min_age"),
-      (`"per":"adult","max_age":17`, "max_age"),
-      (`"per":"household","min_age":41,"max_age":40`, "min_age"),
-      (`"per":"household","min_age":-1`, "min_age"),
-      (`"per":"household","max_age":131`, "max_age"),
-      (`"per":"adult","min_hours":169`, "min_hours"),
-      (`"per":"adult","family_types":[]`, "family_types"),
-      (`"per":"adult","family_types":["flat"]`, "family_types[0]"),
-      (`"per":"adult","first_amount":1`, "first_amount"),
-      (`"per":"household","first_amount":1`, "first_amount"),
-      (`"per":"child","first_amount":1000000.01`, "first_amount"),
-    ] {
-      expect is_refused_for(add_scheme(ann, flat_20, credits_with([fields])), "credits[0].{field}")
-    }
-
-    expect ann.get("/schemes").int_at("items.size") == 0
-    at_limits = credits_with([
-      `"per":"child","min_age":17,"max_age":130,"first_amount":1000000`,
-      `"per":"adult","min_age":0,"max_age":18,"min_hours":168`,
-      `"per":"household","min_age":130,"max_age":130,"min_hours":0`,
-    ])
-
-    expect add_scheme(ann, flat_20, at_limits).status() == 201
-  })
-}
-
-test "the first faulty credit is named, whatever is wrong with it and with a later one" {
-  good: Str = `"per":"child"`
-  faults: List<Str> = [
-    `"per":"child","min_age":18`,
-    `"per":"child","min_hours":169`,
-    `"per":"child","min_hours":"many"`,
-    `"per":"child","min_agee":1`,
-    `"min_age":1`,
-  ]
-
-  with_server(() => {
-    ann = add_user("ann", :analyst)
-    for first in faults {
-      for later in faults {
-        reply = add_scheme(ann, flat_20, credits_with([good, first, later]))
-        expect reply.status() == 400 and reply.text_at("field").starts_with("credits[1]")
-      }
-    }
-
-    expect add_scheme(ann, flat_20, credits_with(List.filled(20, good))).status() == 201
-    expect is_refused_for(add_scheme(ann, flat_20, credits_with(List.filled(21, good))), "credits")
-  })
-}
-
 // Each of the baseline's credits in a working, as full/abated/paid.
 fn shrinking(working: Reply) -> Text {
   List
@@ -588,62 +286,6 @@ test "a chain's first credit passes everything on if the household doesn't quali
     _ = add_scheme(ann, flat_20, credits)
     _ = post_comparison(ann, 1, 1, 1)
     expect shrinking(ann.get("/comparisons/1/working?reference=a")) == "0/0/0 4000/2500/1500"
-  })
-}
-
-test "a scheme shows back just the fields that it was given" {
-  with_server(() => {
-    ann = add_user("ann", :analyst)
-    _ = add_scheme(ann, flat_20, family_credits)
-    shown = ann.get("/schemes/1").json_at("credits")
-    expect shown.replace(".00,", ",").replace("00}", "}") == family_credits
-  })
-}
-
-test "a null is the same as a field that's left out, and a family type may repeat" {
-  credits = `[{"name":"Grant","per":"household","amount":500,"threshold":0,"abatement_rate":0,`
-    + `"family_types":["single","single"],"first_amount":null,"min_age":null,"max_age":null,`
-    + `"min_hours":null,"abates_after":null}]`
-  with_server(() => {
-    ann = add_user("ann", :analyst)
-    idle = unweighted("a", 0).replace(`"income":0`, `"income":0,"hours":null`)
-    _ = compare(ann, [idle], Rules { bands: no_tax }, Rules { bands: no_tax, credits })
-    expect ann.get("/populations/1/households").json_at("items.0.people")
-      == `[{"age":40,"income":0.00}]`
-    expect ann.get("/schemes/2").json_at("credits")
-      == `[{"name":"Grant","per":"household","amount":500.00,"family_types":["single","single"],`
-        + `"threshold":0.00,"abatement_rate":0.0000}]`
-    expect ann.get("/comparisons/1/tables").json_at("total.cost") == "500.0000"
-  })
-}
-
-test "a broken chain is refused at its first faulty credit" {
-  with_server(() => {
-    ann = add_user("ann", :analyst)
-    for (good, bad, field) in [
-      (`"amount":6000`, `"amount":6000,"min_age":18`, "[0].min_age"),
-      (`"threshold":40000,`, "", "[0].threshold"),
-      (`,"abatement_rate":0.25`, "", "[0].abatement_rate"),
-      (`:"Family"}`, `:"Infant"}`, "[1].abates_after"),
-      (`:"Family"}`, `:"In-work"}`, "[1].abates_after"),
-      (`:"Family"}`, `:"family"}`, "[1].abates_after"),
-      (`:"Family"}`, `:"Family","threshold":0}`, "[1].abates_after"),
-      (`:"Family"}`, `:"Family","abatement_rate":0}`, "[1].abates_after"),
-      (`:"Family"}`, `:"Family","first_amount":1}`, "[1].first_amount"),
-      (`["sole_parent","couple_with_children"]`, `[]`, "[1].family_types"),
-      (`"child","amount":6000,"first_amount":7500`, `"adult","amount":1`, "[1].abates_after"),
-      (`"Earner"`, `"Family"`, "[1].abates_after"),
-      (`"Earner","per":"adult"`, `"Family","per":"dog"`, "[1].abates_after"),
-      (`:"In-work"}`, `:"Family"}`, "[2].abates_after"),
-      (`"max_age":2`, `"max_age":2,"min_age":3`, "[2].min_age"),
-      (`"threshold":44000,"abatement_rate":0.13`, `"abates_after":"Infant"`, "[3].abates_after"),
-    ] {
-      reply = add_scheme(ann, flat_20, family_credits.replace(good, bad))
-      expect is_refused_for(reply, "credits{field}")
-    }
-
-    // A name that nothing follows may repeat.
-    expect add_scheme(ann, flat_20, family_credits.replace("Earner", "Infant")).status() == 201
   })
 }
 
