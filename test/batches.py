@@ -4,7 +4,7 @@ Postgres has analyzed its tables while they hold little."""
 import os, signal, time
 from concurrent.futures import ThreadPoolExecutor
 from contextlib import contextmanager
-from harness import PROGRAM, Request, at_once, empty_the_database, get, post, psql, send, serving, statuses
+from harness import PROGRAM, Request, admin, at_once, empty_the_database, post, psql, send, serving, statuses
 
 INCOMES = [30_000] * 25_000 + [60_000] * 15_000 + [40_000] * 10_000
 LOAD = post("/populations", {"name": "Singles", "households": [
@@ -38,13 +38,13 @@ def check_saved(requests, replies):
     for path in ["/populations", "/comparisons"]:
         added = [reply.body["id"] for request, reply in zip(requests, replies)
                  if request.path == path and reply.status == 201]
-        assert [item["id"] for item in get(path + "?limit=100")["items"]] == [1] + sorted(added)
-    populations = get("/populations?limit=100")["items"]
+        assert [item["id"] for item in admin.get(path + "?limit=100")["items"]] == [1] + sorted(added)
+    populations = admin.get("/populations?limit=100")["items"]
     assert all((one["sample_households"], one["households"]) == (50_000, 5_000_000) for one in populations)
     assert psql("select count(*) from household group by population_id").split() == ["50000"] * len(populations)
-    paths = [f"/comparisons/{one['id']}/tables" for one in get("/comparisons?limit=100")["items"]]
+    paths = [f"/comparisons/{one['id']}/tables" for one in admin.get("/comparisons?limit=100")["items"]]
     with ThreadPoolExecutor() as pool:
-        assert all(TOTAL.items() <= tables["total"].items() for tables in pool.map(get, paths))
+        assert all(TOTAL.items() <= tables["total"].items() for tables in pool.map(admin.get, paths))
 
 
 def check_batch(requests, expected):
@@ -88,9 +88,9 @@ def check_restart():
     empty_the_database()
     with serving(os.environ.get("OLD_PROGRAM", PROGRAM)):
         set_up("analyze")
-        tables = get("/comparisons/1/tables")
+        tables = admin.get("/comparisons/1/tables")
     with serving(PROGRAM):
-        assert get("/comparisons/1/tables") == tables
+        assert admin.get("/comparisons/1/tables") == tables
         check_batch([comparison()] * 20, [201] * 20)
 
 

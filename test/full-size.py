@@ -2,13 +2,14 @@
 """Runs the built server on a population of the largest size, and checks its tables and costings
 against a plain model that's written from README.md. Then several analysts work at once, and one sends
 the largest requests that are allowed."""
-import json, os, random, subprocess, time, urllib.error, urllib.request
+import random
 from concurrent.futures import ThreadPoolExecutor
 from decimal import Decimal as D
 from fractions import Fraction as F
 from math import floor
+import largest
+from harness import PROGRAM, empty_the_database, post, serving, sign_up
 
-URL, ADMIN = os.environ["URL"], "a token for the full-size test"
 REGIONS = """northland auckland waikato bay_of_plenty gisborne hawkes_bay taranaki
     manawatu_whanganui wellington tasman nelson marlborough west_coast canterbury otago
     southland""".split()
@@ -17,24 +18,6 @@ SHAPES = {"single": (1, 0), "couple": (2, 0), "sole_parent": (1, 2),
           "couple_with_children": (2, 3), "other": (3, 1)}
 BREAKDOWNS = ["tenth", "family_type", "region"]
 rng = random.Random(1)
-
-
-def call(token, method, path, body=None):
-    data = None if body is None else json.dumps(body, separators=(",", ":")).encode()
-    headers = {"authorization": f"Bearer {token}", "content-type": "application/json"}
-    began = time.monotonic()
-    try:
-        reply = urllib.request.urlopen(urllib.request.Request(URL + path, data, headers, method=method))
-    except urllib.error.HTTPError as refusal:
-        raise AssertionError(f"{method} {path}: {refusal.code} {refusal.read()}")
-    text = reply.read()
-    print(f"{time.monotonic() - began:6.2f} s  {method} {path}", flush=True)
-    return json.loads(text, parse_float=D) if text else None
-
-
-def sign_up(role):
-    account = call(ADMIN, "POST", "/accounts", {"name": role, "role": role})["id"]
-    return call(ADMIN, "POST", f"/accounts/{account}/token")["token"]
 
 
 def invent(number):
@@ -232,50 +215,48 @@ def check_published_islands(tables, expected):
             assert row[figure] == (None if is_withheld else figures(group)[figure]), row
 
 
+# The requests
+
+def add_sources(analyst, population, baseline, proposal):
+    return {"population_id": analyst.add("/populations", population),
+            "baseline_id": analyst.add("/schemes", baseline), "proposal_id": analyst.add("/schemes", proposal)}
+
+
+def compare(analyst, sources):
+    """Returns the new comparison's path."""
+    return f"/comparisons/{analyst.add('/comparisons', sources)}"
+
+
+def check_one_household_too_many(analyst):
+    before = analyst.get("/populations")
+    population = {"name": "Too large", "households": [invent(number) for number in range(50_001)]}
+    assert analyst.expect(400, post("/populations", population))["field"] == "households"
+    assert analyst.get("/populations") == before
+
+
 def check_largest_request(analyst):
-    """Every list and text is as long as it may be. The baseline's credits are per adult, and the
-    proposal's are one chain."""
-    add = lambda path, body: call(analyst, "POST", path, body)["id"]
-    household = {"weight": 0.11, "region": "manawatu_whanganui", "family_type": "other",
-                 "people": [{"age": 130, "income": 999_999_999.99, "hours": 168}] * 20}
-    households = [{**household, "reference": f"{number:064}"} for number in range(50_000)]
-    baseline, proposal = [scheme([(1000 * band, rate) for band in range(50)],
-                                 [("adult", 1_000_000, 0, 0.0001)] * 20) for rate in (0.3, 0.3001)]
-    conditions = {"min_age": 0, "max_age": 130, "min_hours": 168, "family_types": list(SHAPES)}
-    baseline["credits"] = [{**credit, **conditions} for credit in baseline["credits"]]
-    proposal["credits"] = [
-        {"name": f"{at:0100}", "per": "household", "amount": 1_000_000, **conditions,
-         **({"abates_after": f"{at - 1:0100}"} if at else {"threshold": 0, "abatement_rate": 0.0009})}
-        for at in range(20)]
-    sources = {"population_id": add("/populations", {"name": "Largest", "households": households}),
-               "baseline_id": add("/schemes", baseline), "proposal_id": add("/schemes", proposal)}
-    path = f"/comparisons/{add('/comparisons', sources)}"
+    households = largest.POPULATION["households"]
+    baseline, proposal = largest.scheme(0.3, largest.ADULT_CREDITS), largest.scheme(0.3001, largest.CHAINED_CREDITS)
+    sources = add_sources(analyst, largest.POPULATION, baseline, proposal)
+    path = compare(analyst, sources)
     [one] = outcomes(households[:1], baseline, proposal)
-    assert call(analyst, "GET", path + "/tables")["total"]["cost"] == one["change"] * 5_500
-    check_costing(call(analyst, "GET", path + "/costing"), [{**one, "weight": 5_500}], [baseline, proposal])
-    call(analyst, "GET", f"{path}/working?reference={one['reference']}")
-    call(analyst, "DELETE", path)
-    call(analyst, "DELETE", f"/populations/{sources['population_id']}")
+    assert analyst.get(path + "/tables")["total"]["cost"] == one["change"] * 5_500
+    check_costing(analyst.get(path + "/costing"), [{**one, "weight": 5_500}], [baseline, proposal])
+    analyst.get(f"{path}/working?reference={one['reference']}")
+    analyst.delete(path)
+    analyst.delete(f"/populations/{sources['population_id']}")
 
 
 def check_top_rate_rise(analyst, adviser):
     """All of the top tenth lose but three, and nobody else's income changes."""
-    add = lambda path, body: call(analyst, "POST", path, body)["id"]
     households = [{"reference": f"h{number}", "weight": 100, "region": "otago", "family_type": "single",
                    "people": [{"age": 40, "income": 10 * number}]} for number in range(1, 50_001)]
     population = {"name": "Singles", "households": households}
-    try:
-        add("/populations?region=otago", population)
-    except AssertionError as refusal:
-        assert " 400 " in str(refusal) and '"field":"region"' in str(refusal), refusal
-    else:
-        raise AssertionError("a population was loaded with its query ignored")
+    assert analyst.expect(400, post("/populations?region=otago", population))["field"] == "region"
 
-    sources = {"population_id": add("/populations", population),
-               "baseline_id": add("/schemes", scheme([(0, 0.2)], [])),
-               "proposal_id": add("/schemes", scheme([(0, 0.2), (450_030, 0.3)], []))}
-    publication = add(f"/comparisons/{add('/comparisons', sources)}/publication", {"title": "A rise"})
-    tables = call(adviser, "GET", f"/publications/{publication}")["tables"]
+    sources = add_sources(analyst, population, scheme([(0, 0.2)], []), scheme([(0, 0.2), (450_030, 0.3)], []))
+    publication = analyst.add(compare(analyst, sources) + "/publication", {"title": "A rise"})
+    tables = adviser.get(f"/publications/{publication}")["tables"]
     assert tables["total"]["unchanged"] == 4_500_300
     shown = [(row["cost"], row["unchanged"]) for row in tables["by_tenth"]]
     assert shown == [(None, None)] + [(0, 500_000)] * 8 + [(None, None)], shown
@@ -283,54 +264,44 @@ def check_top_rate_rise(analyst, adviser):
 
 
 def check_realistic_population(analyst, adviser):
-    add = lambda path, body: call(analyst, "POST", path, body)["id"]
     households = [invent(number) for number in range(50_000)]
     baseline = scheme([(0, 0.105), (15600, 0.175), (53500, 0.3), (78100, 0.33), (180000, 0.39)],
                       [("child", 6000, 42700, 0.27), ("adult", 520, 66000, 0.13)])
     proposal = scheme([(0, 0.105), (30000, 0.2), (53500, 0.33), (150000, 0.45)],
                       [("child", 7000, 45000, 0.275), ("adult", 520, 66000, 0.13)])
     baseline, proposal = with_family_credits(baseline, 42700), with_family_credits(proposal, 44900)
-    sources = {"population_id": add("/populations", {"name": "Large", "households": households}),
-               "baseline_id": add("/schemes", baseline), "proposal_id": add("/schemes", proposal)}
-    path = f"/comparisons/{add('/comparisons', sources)}"
+    sources = add_sources(analyst, {"name": "Large", "households": households}, baseline, proposal)
+    path = compare(analyst, sources)
 
     expected = outcomes(households, baseline, proposal)
-    tables = call(analyst, "GET", path + "/tables")
+    tables = analyst.get(path + "/tables")
     check_tables(tables, expected)
     group = [one for one in expected if one["region"] == "otago" and one["change"] < 0]
-    check_tables(call(analyst, "GET", path + "/tables?region=otago&outcome=loser"), group)
+    check_tables(analyst.get(path + "/tables?region=otago&outcome=loser"), group)
     for query, members in [("", expected), ("?region=otago&outcome=loser", group),
                            ("?tenth=3", [one for one in expected if one["tenth"] == "3"])]:
-        check_costing(call(analyst, "GET", path + "/costing" + query), members, [baseline, proposal])
-    page = call(analyst, "GET", path + "/households?limit=100")["items"]
+        check_costing(analyst.get(path + "/costing" + query), members, [baseline, proposal])
+    page = analyst.get(path + "/households?limit=100")["items"]
     assert [one["reference"] for one in page] == [one["reference"] for one in expected[:100]]
-    publication = add(path + "/publication", {"title": "A proposal"})
-    published = call(adviser, "GET", f"/publications/{publication}")["tables"]
+    publication = analyst.add(path + "/publication", {"title": "A proposal"})
+    published = adviser.get(f"/publications/{publication}")["tables"]
     check_published(published, expected)
     check_published_islands(published, expected)
 
     def compare_again(_):
-        again = f"/comparisons/{add('/comparisons', sources)}"
-        assert call(analyst, "GET", again + "/tables") == tables
-        assert call(analyst, "GET", again + "/costing")["cost"] == tables["total"]["cost"]
-        call(analyst, "DELETE", again)
+        again = compare(analyst, sources)
+        assert analyst.get(again + "/tables") == tables
+        assert analyst.get(again + "/costing")["cost"] == tables["total"]["cost"]
+        analyst.delete(again)
 
     with ThreadPoolExecutor(4) as pool:
         list(pool.map(compare_again, range(4)))
 
 
-server = subprocess.Popen([os.environ["PROGRAM"]], env={**os.environ, "ADMIN_TOKEN": ADMIN})
-try:
-    for _ in range(600):
-        try:
-            urllib.request.urlopen(URL + "/healthz")
-            break
-        except OSError:
-            time.sleep(0.1)
+empty_the_database()
+with serving(PROGRAM):
     analyst, adviser = sign_up("analyst"), sign_up("adviser")
     check_realistic_population(analyst, adviser)
     check_top_rate_rise(analyst, adviser)
     check_largest_request(analyst)
-finally:
-    server.terminate()
-    server.wait()
+    check_one_household_too_many(analyst)

@@ -1,4 +1,4 @@
-"""Runs the built server on a new database, and sends it requests at once."""
+"""Runs the built server on a new database, and sends it requests, singly or at once."""
 import json, os, subprocess, time, urllib.error, urllib.request
 from concurrent.futures import ThreadPoolExecutor
 from contextlib import contextmanager
@@ -6,8 +6,8 @@ from decimal import Decimal
 from typing import NamedTuple
 
 PROGRAM, URL, DATABASE_URL = os.environ["PROGRAM"], os.environ["URL"], os.environ["DATABASE_URL"]
-ADMIN = "a token for the tests of batches"
-SCHEMA = "batches"
+ADMIN_TOKEN = "the admin's token for scripts"
+SCHEMA = "scripts"
 
 
 class Request(NamedTuple):
@@ -15,6 +15,7 @@ class Request(NamedTuple):
     path: str
     body: bytes = None
     key: str = None
+    token: str = ADMIN_TOKEN
 
 
 class Reply(NamedTuple):
@@ -27,7 +28,7 @@ def post(path, body):
 
 
 def send(request):
-    headers = {"authorization": f"Bearer {ADMIN}", "content-type": "application/json"}
+    headers = {"authorization": f"Bearer {request.token}", "content-type": "application/json"}
     if request.key:
         headers["idempotency-key"] = request.key
     try:
@@ -38,10 +39,31 @@ def send(request):
     return Reply(reply.status, json.loads(reply.read() or "null", parse_float=Decimal))
 
 
-def get(path):
-    reply = send(Request("GET", path))
-    assert reply.status == 200, reply
-    return reply.body
+class User(NamedTuple):
+    token: str
+
+    def expect(self, status, request):
+        """Sends the request as this user, and returns the reply's body."""
+        reply = send(request._replace(token=self.token))
+        assert reply.status == status, (request.method, request.path, reply)
+        return reply.body
+
+    def get(self, path):
+        return self.expect(200, Request("GET", path))
+
+    def add(self, path, body):
+        return self.expect(201, post(path, body))["id"]
+
+    def delete(self, path):
+        self.expect(204, Request("DELETE", path))
+
+
+admin = User(ADMIN_TOKEN)
+
+
+def sign_up(role):
+    account = admin.add("/accounts", {"name": role, "role": role})
+    return User(admin.expect(201, Request("POST", f"/accounts/{account}/token"))["token"])
 
 
 def at_once(requests):
@@ -71,7 +93,7 @@ def empty_the_database():
 @contextmanager
 def serving(*command):
     url = f"{DATABASE_URL}{'&' if '?' in DATABASE_URL else '?'}schema={SCHEMA}"
-    server = subprocess.Popen(command, env={**os.environ, "ADMIN_TOKEN": ADMIN, "DATABASE_URL": url})
+    server = subprocess.Popen(command, env={**os.environ, "ADMIN_TOKEN": ADMIN_TOKEN, "DATABASE_URL": url})
     try:
         for _ in range(600):
             try:
