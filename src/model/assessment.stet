@@ -259,7 +259,8 @@ pub proof fn chain_shrinks_in_turn(
   owed_after(credits, household, earlier, later)
 }
 
-// What a credit paid before there were conditions, first amounts or chains.
+// A plain credit has no conditions or first amount, and follows no other. It pays its amount for
+// each recipient, less what its own threshold and rate take back.
 spec fn plain_cents(credit: Credit, people: [Person]) -> Int {
   amount = credit.amount.units
   match credit.per {
@@ -274,8 +275,8 @@ spec fn plain_cents(credit: Credit, people: [Person]) -> Int {
   }
 }
 
-// A credit that uses none of those still pays that, whatever the hours and the other credits.
-pub proof fn plain_credit_is_unchanged(credits: Credits, household: Household, at: Int) {
+// It pays just that, whatever the hours and the other credits.
+pub proof fn plain_credit_pays_by_its_formula(credits: Credits, household: Household, at: Int) {
   require 0 <= at < credits.size
 
   spec credit = credits[at]

@@ -144,10 +144,7 @@ pub fn compare(households: [Household], baseline: Scheme, proposal: Scheme) -> L
   claim result.size == households.size
 
   // Each household has one outcome, with its own groups and its own income under each scheme.
-  claim is_permutation(
-    result.map(each => each.facts()),
-    households.map(household => facts_of(household, baseline, proposal)),
-  )
+  claim belong_to(result, households, baseline, proposal)
 
   // They're in order of adjusted income, and then of reference.
   claim every i in 0..result.size {
@@ -187,11 +184,7 @@ pub fn compare(households: [Household], baseline: Scheme, proposal: Scheme) -> L
     households,
     household => facts_of(household, baseline, proposal),
   )
-  proof permutation_sum(
-    found.map(each => each.facts()),
-    households.map(household => facts_of(household, baseline, proposal)),
-    each => each.cost(),
-  )
+  proof cost_of_outcomes(found, households, baseline, proposal)
   found
 }
 

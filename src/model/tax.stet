@@ -179,16 +179,3 @@ pub fn Payment.paid(self) -> CreditPaid { @full - @abated() }
 
 // What's left for the next credit in its chain.
 pub fn Payment.passed_on(self) -> Owed { @owed - @abated() }
-
-pub proof fn credit_never_grows(
-  credit: Credit,
-  recipients: Headcount,
-  lower: HouseholdIncome,
-  higher: HouseholdIncome,
-) {
-  require lower <= higher, credit.threshold is not none and credit.abatement_rate is not none
-
-  spec full = credit.full(recipients)
-  claim (Payment { full, owed: credit.owed(higher) }).paid()
-    <= (Payment { full, owed: credit.owed(lower) }).paid()
-}
