@@ -1,6 +1,7 @@
 // What the routes have in common.
 import json { Json }
 import sql { Row }
+import server/db { Tx }
 import server/http
 import server/owned
 
@@ -15,3 +16,14 @@ pub const whole_population = http.Options { cpu: 10s, time_limit: 2m }
 
 // The reply to a request that adds something.
 pub data Added is Json, Row { id: Int }
+
+// Returns the row with this id, and stops anyone from deleting it until this transaction ends. Any
+// number of writes can hold one row. Each statement in a write sees what others have committed, so
+// a row has to be held before those that belong to it are read, or they could be deleted between.
+pub fn find_and_hold<R: Row + Owned>(
+  edit tx: Tx,
+  rows: sql.Writable<any sql.Named, sql.Everyone>,
+  id: Int,
+) -> R? {
+  tx.one<R>("select * from {rows} where id = {id} for key share")
+}

@@ -25,23 +25,19 @@ pub data Comparison is Json, Row { id: Int, population_id: Int, baseline_id: Int
 data OutcomeRow is Row { comparison_id: Int, outcome: Outcome }
 
 fn add_comparison(analyst: Analyst, edit tx: Tx, new: NewComparison) -> Created<Added> {
-  schemes.hold(analyst, edit tx, new.baseline_id)
-  schemes.hold(analyst, edit tx, new.proposal_id)
-  populations.hold(analyst, edit tx, new.population_id)
-
   baseline = error.check_field(
     "baseline_id",
-    schemes.find(analyst, edit tx, new.baseline_id),
+    schemes.find_and_hold(analyst, edit tx, new.baseline_id),
     "isn't a scheme",
   )
   proposal = error.check_field(
     "proposal_id",
-    schemes.find(analyst, edit tx, new.proposal_id),
+    schemes.find_and_hold(analyst, edit tx, new.proposal_id),
     "isn't a scheme",
   )
   households = error.check_field(
     "population_id",
-    populations.find_households(analyst, edit tx, new.population_id),
+    populations.find_and_hold_households(analyst, edit tx, new.population_id),
     "isn't a population",
   )
 
@@ -69,9 +65,9 @@ pub fn get(analyst: Analyst, edit tx: Tx, id: Int) -> Comparison {
   error.found(tx.find<Comparison>(access.comparisons(analyst), id))
 }
 
-// If the comparison is still there, nobody can delete it until this transaction ends.
-pub fn hold(analyst: Analyst, edit tx: Tx, id: Int) {
-  tx.execute("select id from {access.comparisons(analyst)} where id = {id} for key share")
+// Like `get`, for a write that relies on the comparison.
+pub fn get_and_hold(analyst: Analyst, edit tx: Tx, id: Int) -> Comparison {
+  error.found(api.find_and_hold<Comparison>(edit tx, access.comparisons(analyst), id))
 }
 
 fn delete_comparison(analyst: Analyst, edit tx: Tx, id: Int) {

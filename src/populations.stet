@@ -128,6 +128,12 @@ pub fn find_households(analyst: Analyst, edit tx: Tx, id: Int) -> List<Household
   if rows.is_empty() { none } else { rows.map(found => found.household()) }
 }
 
+// Like `find_households`, for a write that relies on the population.
+pub fn find_and_hold_households(analyst: Analyst, edit tx: Tx, id: Int) -> List<Household>? {
+  held = try api.find_and_hold<Population>(edit tx, access.populations(analyst), id)
+  find_households(analyst, edit tx, held.id)
+}
+
 pub fn find_household(analyst: Analyst, edit tx: Tx, id: Int, reference: Str) -> Household? {
   found = try tx.one<HouseholdRow>("""
     select * from {access.households(analyst)}
@@ -135,11 +141,6 @@ pub fn find_household(analyst: Analyst, edit tx: Tx, id: Int, reference: Str) ->
     """)
 
   found.household()
-}
-
-// If the population is still there, nobody can delete it until this transaction ends.
-pub fn hold(analyst: Analyst, edit tx: Tx, id: Int) {
-  tx.execute("select id from {access.populations(analyst)} where id = {id} for key share")
 }
 
 fn delete_population(analyst: Analyst, edit tx: Tx, id: Int) {

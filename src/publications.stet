@@ -41,9 +41,9 @@ fn Heading.for_reader(self, reader: Reader) -> Heading {
 
 // Only the whole population is published, since two overlapping groups could be subtracted.
 fn publish(analyst: Analyst, edit tx: Tx, id: Int, new: NewPublication) -> Created<Added> {
-  comparisons.hold(analyst, edit tx, id)
+  comparison = comparisons.get_and_hold(analyst, edit tx, id)
   tables = published.for_advisers(
-    results.tabulate(analyst, edit tx, id, Group {}),
+    results.tabulate(analyst, edit tx, comparison, Group {}),
     settings.Given<Policy>.get().min_sample,
   )
 

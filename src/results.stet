@@ -73,10 +73,8 @@ fn list_households(
 
 // ## Tables
 
-// Fails with 404 if there's no such comparison.
-pub fn tabulate(analyst: Analyst, edit tx: Tx, id: Int, group: Group) -> Tables {
-  _ = comparisons.get(analyst, edit tx, id)
-  tallies.tabulate(tx.all<Outcome>("select * from {outcomes_in(analyst, id, group)}"))
+pub fn tabulate(analyst: Analyst, edit tx: Tx, comparison: Comparison, group: Group) -> Tables {
+  tallies.tabulate(tx.all<Outcome>("select * from {outcomes_in(analyst, comparison.id, group)}"))
 }
 
 data SampleView { winners: Int, losers: Int, unchanged: Int }
@@ -105,7 +103,8 @@ data TablesView is Json {
 }
 
 fn show_tables(analyst: Analyst, edit tx: Tx, id: Int, group: Group) -> TablesView {
-  tables_view(tabulate(analyst, edit tx, id, group))
+  comparison = comparisons.get(analyst, edit tx, id)
+  tables_view(tabulate(analyst, edit tx, comparison, group))
 }
 
 fn tables_view(tables: Tables) -> TablesView {

@@ -78,9 +78,9 @@ pub fn find(analyst: Analyst, edit tx: Tx, id: Int) -> Scheme? {
   (try tx.find<Stored>(access.schemes(analyst), id)).rules.value
 }
 
-// If the scheme is still there, nobody can delete it until this transaction ends.
-pub fn hold(analyst: Analyst, edit tx: Tx, id: Int) {
-  tx.execute("select id from {access.schemes(analyst)} where id = {id} for key share")
+// Like `find`, for a write that relies on the scheme.
+pub fn find_and_hold(analyst: Analyst, edit tx: Tx, id: Int) -> Scheme? {
+  (try api.find_and_hold<Stored>(edit tx, access.schemes(analyst), id)).rules.value
 }
 
 fn delete_scheme(analyst: Analyst, edit tx: Tx, id: Int) {
