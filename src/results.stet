@@ -27,7 +27,7 @@ pub fn add_routes(edit router: http.Router<Bearer>) {
   })
 
   router.query("GET /comparisons/:id/households", list_households)
-  router.query("GET /comparisons/:id/working", show_household)
+  router.query("GET /comparisons/:id/working", show_working)
 }
 
 // ## Groups
@@ -172,21 +172,21 @@ fn show_costing(analyst: Analyst, edit tx: Tx, id: Int, group: Group) -> Costing
   )
 }
 
-// ## One household
+// ## One household's working
 
 // This is in the query, since a reference such as ".." can't be part of a path.
-data Wanted is http.Query { reference: Text }
+data WorkingQuery is http.Query { reference: Text }
 
 data PersonTax { age: Int, income: Dollars, tax: Dollars }
-data CreditPaid { name: Text, full: Dollars, abated: Dollars, paid: Dollars }
-data Working { people: List<PersonTax>, credits: List<CreditPaid> }
-data HouseholdDetail is Json { household: Outcome, baseline: Working, proposal: Working }
+data CreditWorking { name: Text, full: Dollars, abated: Dollars, paid: Dollars }
+data SchemeWorking { people: List<PersonTax>, credits: List<CreditWorking> }
+data WorkingView is Json { household: Outcome, baseline: SchemeWorking, proposal: SchemeWorking }
 
-fn show_household(analyst: Analyst, edit tx: Tx, id: Int, wanted: Wanted) -> HouseholdDetail {
+fn show_working(analyst: Analyst, edit tx: Tx, id: Int, query: WorkingQuery) -> WorkingView {
   comparison = comparisons.get(analyst, edit tx, id)
   outcome = error.found(
     tx.one<Outcome>(
-      "select * from {outcomes_in(analyst, id, Group {})} where reference = {wanted.reference}"
+      "select * from {outcomes_in(analyst, id, Group {})} where reference = {query.reference}"
     )
   )
 
@@ -198,22 +198,22 @@ fn show_household(analyst: Analyst, edit tx: Tx, id: Int, wanted: Wanted) -> Hou
   ) else panic("a comparison's population can't be deleted")
   (baseline, proposal) = schemes_of(analyst, edit tx, comparison)
 
-  HouseholdDetail {
+  WorkingView {
     household: outcome,
-    baseline: working(baseline, household),
-    proposal: working(proposal, household),
+    baseline: scheme_working(baseline, household),
+    proposal: scheme_working(proposal, household),
   }
 }
 
-fn working(scheme: Scheme, household: Household) -> Working {
+fn scheme_working(scheme: Scheme, household: Household) -> SchemeWorking {
   payments = assessment.payments(scheme.credits, household)
-  Working {
+  SchemeWorking {
     people: household.members.people.map(person => PersonTax {
       age: person.age,
       income: person.income,
       tax: tax.income_tax(scheme.bands, person.income),
     }),
-    credits: List.filled_by(payments.size, at => CreditPaid {
+    credits: List.filled_by(payments.size, at => CreditWorking {
       name: scheme.credits[at].name,
       full: payments[at].full,
       abated: payments[at].abated(),
