@@ -1,48 +1,104 @@
 # Tax change winners and losers
 
-An HTTP service on Postgres that works out who would gain and lose from a change to income tax.
-Analysts load invented, weighted households, define schemes of tax bands and credits, and compare a
-proposal with a baseline by income tenth, family type and region. Advisers see only the tables that
-analysts publish, less any figure that's based on too few sample households.
+This is an HTTP service that works out who would gain and lose from a change to New Zealand's income tax,
+and what the change would cost. Analysts load a *population* of invented sample households, each with a
+*weight* that says how many real households it stands for. They define *schemes* of tax bands and credits,
+and compare a proposed scheme with a baseline by income tenth, family type and region. Advisers see only
+the tables that analysts publish, without any figure that's based on too few sample households.
 
-## Running it
-It needs Postgres 14 or later. Build it with `stet build`, and then:
+## A first comparison
+The service needs Stet and Postgres 14 or later, and this example also uses bash, `openssl`, `curl` and
+`jq`. From the project's folder, build the server and start it on a new development database:
 
-    export ADMIN_TOKEN=$(openssl rand -hex 16)
-    kit/bin/with-database tmp/main &
+```sh
+stet build
+export ADMIN_TOKEN=$(openssl rand -hex 16)
+DATA=$(mktemp -d) kit/bin/with-database tmp/main > tmp/server.log 2>&1 &
+curl -s -o /dev/null --retry 30 --retry-delay 1 --retry-connrefused 127.0.0.1:8080/healthz
+```
 
-That serves http://127.0.0.1:8080 on a development database. To use your own, set `DATABASE_URL`.
-The other settings are `HOST`, `PORT`, `HOSTS` (the names that it answers to) and `MIN_SAMPLE` (10).
+As the admin, add an analyst and an adviser, and get a token for each:
+
+```sh
+api() { curl -s -H "Authorization: Bearer $1" "127.0.0.1:8080$2" "${@:3}"; echo; }
+api "$ADMIN_TOKEN" /accounts --json '{"name": "Ann", "role": "analyst"}'
+api "$ADMIN_TOKEN" /accounts --json '{"name": "Vic", "role": "adviser"}'
+ANALYST=$(api "$ADMIN_TOKEN" /accounts/2/token -X POST | jq -r .token)
+ADVISER=$(api "$ADMIN_TOKEN" /accounts/3/token -X POST | jq -r .token)
+```
+
+The analyst loads 32 sample households of four kinds. The proposal adds a child credit of $5,000, and
+pays for part of it by raising the top rate from 30% to 33%. Each request answers with the id of what it
+added.
+
+```sh
+jq -n '{name: "Sample", households: [
+  {reference: "parent \(range(10))", weight: 400, region: "otago", family_type: "sole_parent",
+   people: [{age: 31, income: 48000}, {age: 6}]},
+  {reference: "earner \(range(10))", weight: 250, region: "auckland", family_type: "single",
+   people: [{age: 52, income: 190000}]},
+  {reference: "couple \(range(8))", weight: 300, region: "waikato", family_type: "couple",
+   people: [{age: 45, income: 50000}, {age: 44, income: 40000}]},
+  {reference: "retired \(range(4))", weight: 300, region: "nelson", family_type: "couple",
+   people: [{age: 70, income: 25000}, {age: 68, income: 25000}]}]}' |
+  api "$ANALYST" /populations --json @-
+api "$ANALYST" /schemes --json '{"name": "Now",
+  "bands": [{"from": 0, "rate": 0.175}, {"from": 53500, "rate": 0.3}]}'
+api "$ANALYST" /schemes --json '{"name": "Proposed",
+  "bands": [{"from": 0, "rate": 0.175}, {"from": 53500, "rate": 0.33}],
+  "credits": [{"name": "Child credit", "per": "child", "amount": 5000,
+               "threshold": 42700, "abatement_rate": 0.27}]}'
+api "$ANALYST" /comparisons --json '{"population_id": 1, "baseline_id": 1, "proposal_id": 2}'
+```
+
+The comparison's tables say who gains. These are the total and the rows by family type:
+
+```sh
+api "$ANALYST" /comparisons/1/tables |
+  jq -c '.total, .by_family_type[] | {group, cost, winners, losers, unchanged}'
+```
+```json
+{"group":"all","cost":4038500,"winners":4000,"losers":2500,"unchanged":3600}
+{"group":"single","cost":-10237500,"winners":0,"losers":2500,"unchanged":0}
+{"group":"couple","cost":0,"winners":0,"losers":0,"unchanged":3600}
+{"group":"sole_parent","cost":14276000,"winners":4000,"losers":0,"unchanged":0}
+{"group":"couple_with_children","cost":0,"winners":0,"losers":0,"unchanged":0}
+{"group":"other","cost":0,"winners":0,"losers":0,"unchanged":0}
+```
+
+The proposal would cost the government $4,038,500 a year. The counts are weighted, so the ten sample sole
+parents are 4,000 winners. Each gains $3,569, which is the credit less 27% of their income over $42,700.
+The 2,500 losers are the high earners, who each pay $4,095 more tax, so their cost is negative. Nothing
+changes for the 3,600 couples. Newer versions of `jq` keep the server's trailing zeros, as in `4000.00`.
+
+The analyst then publishes the tables, and the adviser reads them. These are the sample's four regions:
+
+```sh
+ID=$(api "$ANALYST" /comparisons/1/publication --json '{"title": "A child credit"}' | jq .id)
+api "$ADVISER" "/publications/$ID" |
+  jq -c '.tables.by_region[] | select(.group | test("auckland|waikato|nelson|otago"))'
+```
+```json
+{"group":"auckland","cost":-10237500,"winners":0,"losers":2500,"unchanged":0}
+{"group":"waikato","cost":null,"winners":null,"losers":null,"unchanged":null}
+{"group":"nelson","cost":null,"winners":null,"losers":null,"unchanged":null}
+{"group":"otago","cost":14276000,"winners":4000,"losers":0,"unchanged":0}
+```
+
+Waikato and Nelson each have fewer than ten sample households, so their figures are withheld. When you've
+finished, stop the server with `kill $!`.
+
+## Settings
+| Variable | What it sets |
+|-|-|
+| `ADMIN_TOKEN` | The first admin's token, which is required, and has to be at least 16 bytes |
+| `DATABASE_URL` | Your own database. Without it, `kit/bin/with-database` runs one for development |
+| `HOST`, `PORT` | Where the server listens, which is 127.0.0.1 and 8080 by default |
+| `HOSTS` | The names that the server answers to |
+| `MIN_SAMPLE` | The fewest sample households behind a published figure, which is 10 by default. Analysts can't choose it |
 
 Postgres needs no tuning for twenty loads and comparisons to be sent at once. If the server is so short
 of CPU time that it leaves a transaction waiting for 15 s, that request gets 503 and saves nothing.
-
-On a new database, this adds an analyst, compares two schemes and publishes the result:
-
-    api() { curl -s -H "Authorization: Bearer $TOKEN" "127.0.0.1:${PORT:-8080}$@"; echo; }
-    TOKEN=$ADMIN_TOKEN
-    api /accounts --json '{"name": "Ann", "role": "analyst"}'
-    TOKEN=$(api /accounts/2/token -X POST | cut -d '"' -f 4)
-
-    api /populations --json '{"name": "Tiny", "households": [
-      {"reference": "a", "weight": 410.5, "region": "otago", "family_type": "sole_parent",
-       "people": [{"age": 31, "income": 48000}, {"age": 6}]},
-      {"reference": "b", "weight": 250, "region": "auckland", "family_type": "single",
-       "people": [{"age": 52, "income": 190000}]}]}'
-    api /schemes --json '{"name": "Now",
-      "bands": [{"from": 0, "rate": 0.175}, {"from": 53500, "rate": 0.3}]}'
-    api /schemes --json '{"name": "Proposed",
-      "bands": [{"from": 0, "rate": 0.175}, {"from": 53500, "rate": 0.33}],
-      "credits": [{"name": "Child credit", "per": "child", "amount": 5000,
-                   "threshold": 42700, "abatement_rate": 0.27}]}'
-    api /comparisons --json '{"population_id": 1, "baseline_id": 1, "proposal_id": 2}'
-
-    api /comparisons/1/tables
-    api /comparisons/1/costing
-    api '/comparisons/1/households?region=otago&outcome=winner'
-    api '/comparisons/1/working?reference=a'
-    api /comparisons/1/publication --json '{"title": "A child credit"}'
-    api /publications/1    # With only two sample households, every figure is withheld.
 
 ## Routes
 An admin may do all that an analyst may, and an analyst all that an adviser may.
@@ -121,17 +177,32 @@ all its `credits` in order. Each of those has its `name`, the weighted dollars `
 a `paid` would be over $100 trillion, the costing gets 422, and the comparison stays usable.
 
 ### Island subtotals
-A comparison's tables and a new publication's have `island_subtotals`, which is two rows like a region's.
+A comparison's tables and a publication's have `island_subtotals`, which is two rows like a region's.
 `north_island` is the nine regions from Northland to Wellington, and `south_island` is Tasman, Nelson,
 Marlborough, West Coast, Canterbury, Otago and Southland. There's no filter by island.
 
-A published subtotal counts its withheld regions too. Its cost, or its counts, are `null` if they come
-from too few sample households, or if subtracting its shown regions would leave a figure that does. So
-even a large island may be withheld, and even where that remainder would be a cost of 0. If the total
-shows that figure, the other island's is then withheld too, unless the first has no households. No
-region's row is changed so that a subtotal can be shown.
+## What's withheld from advisers
+A row's cost is withheld by itself, and its winners, losers and unchanged households are withheld
+together. No published figure is rounded or has noise added. "A few" means at least one sample household,
+but fewer than `MIN_SAMPLE`.
+- A group with fewer than `MIN_SAMPLE` sample households has every figure withheld, even if it's empty.
+- A larger group's cost is withheld if just a few of its incomes change. Its counts are withheld if just a
+  few win, a few lose or a few are unchanged. A zero is no reason to withhold either. That goes for the
+  total too, so three sample losers withhold the whole country's counts.
+- If subtracting a table's shown rows from a shown total would leave just a few, the smallest row that
+  covers them is also withheld. Winners, losers and unchanged households may each need such a row.
+- If a tenth where nobody's income changes then has its counts withheld, every tenth whose counts are
+  withheld has its cost withheld too.
+- An island's subtotal counts its withheld regions too. Its cost, or its counts, are also withheld if
+  subtracting its shown regions would leave just a few. That goes for a large island too, and even if the
+  remainder would be a cost of 0. If the total shows that figure, the other island's is then withheld too.
+  An empty island doesn't withhold the other, and no region is withheld so that an island can be shown.
 
-## What an adviser can still work out
+A publication never changes, so one that was made under a lower `MIN_SAMPLE` shows what it did then until
+an analyst withdraws it. For the same reason, one that an older build saved may have no `island_subtotals`,
+or may show a tenth's cost that would now be withheld with its counts.
+
+### What an adviser can still work out
 Withholding doesn't make a figure secret, so it suits invented households and wouldn't do for real ones.
 An adviser can sometimes work one out:
 - **From two breakdowns.** If the only couples are the 10 households in Waikato, and those cover
@@ -145,11 +216,9 @@ An adviser can sometimes work one out:
 - **From dividing a shown cost by a flat amount.** If each winner is known to gain $500, a cost of
   $850,000 means 1,700 winners, even though the row's counts are withheld.
 
-A publication never changes. So one that was made under a lower `MIN_SAMPLE`, or before tenths' costs
-were withheld with their counts, shows what it did then until an analyst withdraws it. One that was made
-before there were subtotals has no `island_subtotals`.
-
 ## What's proved and what's tested
+`stet prove` checks the proofs, and `stet test --scripts` runs the tests.
+
 ### Proved
 These are proved of the calculations in src/model, for every input. Two things that they rely on are only
 tested. One is that the routes load the right rows and `MIN_SAMPLE`, and save and send each answer under
@@ -163,7 +232,8 @@ Tax and credits:
   household earns more for the same hours.
 - A chain never takes back more than its first credit's rate on the income over its threshold, and no
   credit shrinks while an earlier one in its chain still pays.
-- A credit with no conditions, `first_amount` or `abates_after` pays what it did before those were added.
+- A credit with no conditions, `first_amount` or `abates_after` pays its `amount` for each recipient,
+  less what its own threshold and rate take back, whatever the hours and the other credits.
 - A household's net income, and that income adjusted for its size, are as "The model" says.
 
 Comparing:
@@ -188,11 +258,10 @@ The costing:
 - The rise in credits less the rise in tax is its cost. The tables give the same cost for the same
   households.
 
-The advisers' tables, where "a few" is at least one sample household, but fewer than `MIN_SAMPLE`:
+The advisers' tables:
 - Each figure that's shown is the true one, and its group has at least `MIN_SAMPLE` sample households.
-- A cost is withheld if just a few of its group's incomes change. All three counts are withheld if just a
-  few win, a few lose or a few are unchanged. That goes for the total too, however large the population,
-  so three sample losers withhold the whole country's counts.
+- No cost is shown if just a few of its group's incomes change, and no count is shown if just a few win, a
+  few lose or a few are unchanged. That goes for the total too.
 - Subtracting one breakdown's shown rows, or a shown island, from a shown total never leaves a figure
   that comes from just a few. Nor does subtracting an island's shown regions from it, whether the island
   is shown or is worked out as the total less the other.
@@ -221,9 +290,9 @@ limit, or making the analysts' or the advisers' tables from that.
   tenth, stop a `truncate`, or go back over rows that were saved before these rules were added.
 
 ### Only tested
+Tests check these, and nothing proves them.
 - Which schemes are refused, and which credit is named for it.
-- That a costing reads the households of the group that was asked for, including in a comparison that an
-  older build saved, and that its `cost` can't overflow.
+- That a costing reads the households of the group that was asked for, and that its `cost` can't overflow.
 - That the order of loading makes no difference, that a family type fits the ages, and that a covering
   row is the smallest.
 - That drilling by `outcome` picks the households that the tables count. Both take the limits of a

@@ -10,7 +10,7 @@ import ./helpers {
 with scenarios
 with Keys, keys.KeyChecks = helpers.test_keys()
 
-// Each route but the health check, with ids that exist in the test below.
+// Each route but the health check, with the ids of the first rows that a scene adds.
 fn each_route() -> List<(Text, Text)> {
   scenarios.served_routes()
     .filter(((_, pattern)) => pattern != "/healthz")
